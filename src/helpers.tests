@@ -5,3 +5,19 @@ import ./calendar { Day, WeekNumber }
 pub fn date(text: Str) -> time.Date { time.Date.read(text) else panic("not a date") }
 pub fn day(text: Str) -> Day { date(text).day_number() }
 pub fn week(text: Str) -> WeekNumber { WeekNumber.read(text) else panic("not a week") }
+
+// A farm file with two crops that share a substrate. What a test adds begins at line 12.
+pub const recipes = """
+  [supplies]
+  oyster spawn   | spawn     | 1 kg  | 10 days | Spore Co
+  shiitake spawn | spawn     | 1 kg  | 0 days  | Spore Co
+  sawdust        | substrate | 10 kg | 7 days  | The Mill
+  [crops]
+  oyster   | oyster spawn   | 250 g | sawdust | 2 kg
+  shiitake | shiitake spawn | 100 g | sawdust | 2 kg
+  [flushes]
+  oyster   | 23 days | 1 kg
+  oyster   | 37 days | 0.5 kg
+  shiitake | 70 days | 1 kg
+
+  """

@@ -1,0 +1,38 @@
+// What the grower's file says.
+import ./calendar { Day }
+import ./weights { Weight }
+
+// These limits are far beyond any farm's. They keep the plan's arithmetic within an Int.
+pub type Days = Int where 0 <= it <= 3650
+pub type Count = Int where 0 <= it <= 1_000_000
+
+pub data Farm { supplies: List<Supply> = [], crops: List<Crop> = [] }
+
+pub type SupplyId = index of Farm.supplies
+pub type CropId = index of Farm.crops
+
+pub type Kind = spawn | substrate
+
+// Something that's bought by the bag, with the stock of it.
+pub data Supply {
+  name: Text,
+  kind: Kind,
+  bag: Weight,
+  lead_days: Days,
+  supplier: Text,
+  lots: List<Lot> = [],
+}
+
+// Unopened bags that are on hand, or that are already ordered if `arrives` is given.
+pub data Lot { line: Int, bags: Count, expires: Day? = none, arrives: Day? = none }
+
+// A crop is grown in blocks, which are all made to one recipe.
+pub data Crop { name: Text, spawn: Ingredient, substrate: Ingredient, flushes: Flushes }
+pub data Ingredient { supply: SupplyId, per_block: Weight }
+
+// `days` counts from inoculation. A crop's flushes are listed from the earliest.
+pub data Flush { days: Days, per_block: Weight }
+pub type Flushes = List<Flush> where it.size > 0
+
+// Something wrong on a line of the file.
+pub data Mistake { line: Int, message: Text }

@@ -1,0 +1,101 @@
+// Reads the farm file. README.md describes its format.
+import unicode
+import ./farm { Crop, CropId, Farm, Flush, Flushes, Ingredient, Kind, Lot, Supply, SupplyId }
+import ./rows { Row }
+
+pub fn parse(text: Str) -> Farm {
+  all = rows.split(text)
+  var farm = Farm {}
+
+  // A section is read after those that it refers to, wherever it is in the file.
+  for row in all.filter(each => each.section is :supplies) { add_supply(edit farm, row) }
+  for row in all.filter(each => each.section is :stock) { add_lot(edit farm, row) }
+  flush_rows = all.filter(each => each.section is :flushes)
+  for row in all.filter(each => each.section is :crops) { add_crop(edit farm, row, flush_rows) }
+  for row in flush_rows { _ = find_crop(farm, row, row.cells[0]) }
+
+  farm
+}
+
+fn is_same_name(a: Str, b: Str) -> Bool { unicode.name_key(a) == unicode.name_key(b) }
+
+fn find_supply(farm: Farm, row: Row, name: Str) -> SupplyId {
+  index = farm.supplies.find_where(supply => is_same_name(supply.name, name))
+    else fail row.mistake("\"{name}\" isn't listed under [supplies]")
+  SupplyId.at(farm.supplies, index)
+}
+
+fn find_crop(farm: Farm, row: Row, name: Str) -> CropId {
+  index = farm.crops.find_where(crop => is_same_name(crop.name, name))
+    else fail row.mistake("\"{name}\" isn't listed under [crops]")
+  CropId.at(farm.crops, index)
+}
+
+fn add_supply(edit farm: Farm, row: Row) {
+  name = row.cells[0]
+  if farm.supplies.any(supply => is_same_name(supply.name, name)) {
+    fail row.mistake("\"{name}\" is listed twice under [supplies]")
+  }
+
+  farm.supplies.push(Supply {
+    name,
+    kind: Kind.from_name(row.cells[1]) else fail row.expected("spawn or substrate", row.cells[1]),
+    bag: row.weight(row.cells[2]),
+    lead_days: row.days(row.cells[3]),
+    supplier: row.cells[4],
+  })
+}
+
+fn add_lot(edit farm: Farm, row: Row) {
+  id = find_supply(farm, row, row.cells[0])
+  var lot = Lot { line: row.line, bags: row.count("bag", row.cells[1]) }
+  for cell in row.cells[2..] {
+    match cell.cut(' ') {
+      ("expires", some(date)) if lot.expires is none => lot.expires = row.date(date.trim())
+      ("arrives", some(date)) if lot.arrives is none => lot.arrives = row.date(date.trim())
+      else => fail row.expected("expires DATE or arrives DATE, at most once each", cell)
+    }
+  }
+
+  edit supply = farm.supplies[id]
+  if supply.kind is :spawn and lot.expires is none {
+    fail row.mistake("spawn needs its expiry date, as in | expires 2027-02-01")
+  }
+
+  supply.lots.push(lot)
+}
+
+fn add_crop(edit farm: Farm, row: Row, flush_rows: [Row]) {
+  name = row.cells[0]
+  if farm.crops.any(crop => is_same_name(crop.name, name)) {
+    fail row.mistake("\"{name}\" is listed twice under [crops]")
+  }
+
+  spawn = parse_ingredient(farm, row, :spawn, row.cells[1], row.cells[2])
+  substrate = parse_ingredient(farm, row, :substrate, row.cells[3], row.cells[4])
+  flushes = Flushes.of(parse_flushes(name, flush_rows))
+    else fail row.mistake("\"{name}\" has no row under [flushes]")
+  farm.crops.push(Crop { name, spawn, substrate, flushes })
+}
+
+fn parse_ingredient(farm: Farm, row: Row, kind: Kind, name: Str, weight: Str) -> Ingredient {
+  supply = find_supply(farm, row, name)
+  if farm.supplies[supply].kind != kind { fail row.mistake("\"{name}\" isn't {kind.name}") }
+  Ingredient { supply, per_block: row.weight(weight) }
+}
+
+fn parse_flushes(crop: Str, flush_rows: [Row]) -> List<Flush> {
+  var flushes = List<Flush>()
+  for row in flush_rows.filter(each => is_same_name(each.cells[0], crop)) {
+    days = row.days(row.cells[1])
+
+    // This catches a grower who counts each flush from the one before.
+    if flushes.last() is some(previous) and days <= previous.days {
+      fail row.mistake("each flush must be later than the last, counting from inoculation")
+    }
+
+    flushes.push(Flush { days, per_block: row.weight(row.cells[2]) })
+  }
+
+  flushes
+}

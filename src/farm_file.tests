@@ -1,0 +1,56 @@
+import ./farm { Mistake }
+import ./helpers { day, recipes }
+
+fn mistake_in(text: Str) -> Text {
+  _ = parse(text) catch mistake { return "{mistake.line}: {mistake.message}" }
+  "none"
+}
+
+test "supplies, crops and flushes are read" {
+  farm = parse(recipes)
+  expect farm.supplies[2]
+    == Supply { name: "sawdust", kind: :substrate, bag: 10_000, lead_days: 7, supplier: "The Mill" }
+  oyster = farm.crops[0]
+  expect farm.supplies[oyster.spawn.supply].name == "oyster spawn" and oyster.spawn.per_block == 250
+  expect farm.supplies[oyster.substrate.supply].name == "sawdust"
+  expect oyster.flushes == [Flush { days: 23, per_block: 1000 }, Flush { days: 37, per_block: 500 }]
+}
+
+test "stock is read, even before its supply and in another case" {
+  stock =
+    "[Stock]\nSawdust | 1 bag\noyster spawn | 3 bags | arrives 2027-01-08 | expires 2027-03-01\n"
+  farm = parse(stock + recipes)
+  expect farm.supplies[2].lots == [Lot { line: 2, bags: 1 }]
+  expect farm.supplies[0].lots
+    == [Lot { line: 3, bags: 3, expires: day("2027-03-01"), arrives: day("2027-01-08") }]
+}
+
+test "comments, blank lines and a Windows editor's marks are skipped" {
+  expect parse("\u{feff}# My farm\r\n\r\n" + recipes.replace("\n", "\r\n")) == parse(recipes)
+}
+
+expect mistake_in("sawdust | 3 bags") == "1: expected a heading, such as [supplies]"
+
+test "a mistake is reported with its line" {
+  (rows, message) = each(
+    ("\n[stok]", "[stok] isn't one of the headings"),
+    ("[stock]\nsawdust", "a row of [stock] has: supply | bags"),
+    ("[stock]\nsawdust | | 3 bags", "a row of [stock] has"),
+    ("[stock]\nstraw | 3 bags", `"straw" isn't listed under [supplies]`),
+    ("[stock]\nsawdust | 1.5 bags", "expected a whole number such as 3 bags"),
+    ("[stock]\nsawdust | 1000001 bags", "expected a whole number"),
+    ("[stock]\nsawdust | 1 bag | expires 2027-02-29", "expected a date"),
+    ("[stock]\nsawdust | 1 bag | expires 2027-02-01 | expires 2027-03-01", "expected expires DATE"),
+    ("[stock]\noyster spawn | 1 bag", "spawn needs its expiry date"),
+    ("[supplies]\nSAWDUST | substrate | 1 kg | 1 day | X", `"SAWDUST" is listed twice`),
+    ("[supplies]\nstraw | bedding | 1 kg | 1 day | X", "expected spawn or substrate"),
+    ("[supplies]\nstraw | substrate | 0 kg | 1 day | X", "expected a weight"),
+    ("[supplies]\nstraw | substrate | 1 kg | 2 weeks | X", "expected a time such as 10 days"),
+    ("[crops]\noyster | oyster spawn | 1 g | sawdust | 1 g", `"oyster" is listed twice`),
+    ("[crops]\nenoki | sawdust | 1 g | sawdust | 1 g", `"sawdust" isn't spawn`),
+    ("[crops]\nenoki | oyster spawn | 1 g | sawdust | 1 g", `"enoki" has no row under [flushes]`),
+    ("[flushes]\nenoki | 9 days | 1 kg", `"enoki" isn't listed under [crops]`),
+    ("[flushes]\noyster | 14 days | 1 kg", "each flush must be later than the last"),
+  )
+  expect mistake_in(recipes + rows).starts_with("13: {message}")
+}

@@ -1,0 +1,85 @@
+// Splits the farm file into sections, rows and cells, and reads the value in a cell.
+import time
+import unicode
+import ./calendar { Day, WeekNumber }
+import ./farm { Count, Days, Mistake }
+import ./weights { Weight }
+
+pub table Section | columns: Str                                         | min_cells: Int  | max_cells: Int {
+  supplies        | "name | spawn or substrate | bag size | lead time | supplier" | 5      | 5
+  crops           | "name | spawn | spawn per block | substrate | substrate per block" | 5 | 5
+  flushes         | "crop | days after inoculation | yield per block"    | 3               | 3
+  stock           | "supply | bags, and then any of | expires DATE | arrives DATE" | 2     | 4
+  growing         | "crop | blocks | date inoculated"                    | 3               | 3
+  orders          | "restaurant | crop | weight | WEEK, or WEEK to WEEK" | 4               | 4
+}
+
+// It has as many cells as its section allows, and none is blank.
+pub data Row { section: Section, line: Int, cells: List<Text> }
+
+pub fn split(text: Str) -> List<Row> {
+  var rows = List<Row>(), current: Section? = none
+  for index, untrimmed in text.trim_prefix("\u{feff}").lines() {
+    line = index + 1
+    content = unicode.trim(untrimmed)
+    if content.is_empty() or content.starts_with("#") { continue }
+    if content.starts_with("[") and not content.has('|') {
+      current = parse_heading(line, content)
+      continue
+    }
+
+    section = current else fail Mistake { line, message: "expected a heading, such as [supplies]" }
+    cells = content.split('|').map(cell => Text(unicode.trim(cell)))
+    if not section.min_cells <= cells.size <= section.max_cells or cells.has("") {
+      fail Mistake { line, message: "a row of [{section.name}] has: {section.columns}" }
+    }
+
+    rows.push(Row { section, line, cells })
+  }
+
+  rows
+}
+
+fn parse_heading(line: Int, heading: Str) -> Section {
+  Section.all.first_where(section => heading.lower_ascii() == "[{section.name}]") else {
+    known = Section.all.map(section => "[{section.name}]").join(", ")
+    fail Mistake { line, message: "{heading} isn't one of the headings: {known}" }
+  }
+}
+
+pub fn Row.mistake(self, message: Str) -> Mistake { Mistake { line: @line, message } }
+
+pub fn Row.expected(self, what: Str, found: Str) -> Mistake {
+  @mistake("expected {what}, but found \"{found}\"")
+}
+
+pub fn Row.weight(self, text: Str) -> Weight {
+  weights.parse(text) else fail @expected(
+    "a weight such as 2.5 kg or 250 g, in whole grams from 1 g to 10000 kg",
+    text,
+  )
+}
+
+// Reads "3 bags" or "1 bag". The unit is required, so that 3 weeks is never taken for 3 days.
+fn parse_number_of(unit: Str, text: Str) -> Int? {
+  number = try text.trim_suffix("s").strip_suffix(unit)
+  number.trim().parse_digits(10)
+}
+
+pub fn Row.count(self, unit: Str, text: Str) -> Count {
+  if parse_number_of(unit, text) is some(number) and Count.of(number) is some(count) {
+    return count
+  }
+
+  fail @expected("a whole number such as 3 {unit}s, up to a million", text)
+}
+
+pub fn Row.days(self, text: Str) -> Days {
+  if parse_number_of("day", text) is some(number) and Days.of(number) is some(days) { return days }
+  fail @expected("a time such as 10 days, up to 3650 days", text)
+}
+
+pub fn Row.date(self, text: Str) -> Day {
+  date = time.Date.read(text) else fail @expected("a date such as 2027-01-04", text)
+  date.day_number()
+}
