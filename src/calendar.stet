@@ -95,3 +95,13 @@ pub fn Calendar.monday(self, number: WeekNumber) -> Monday? {
   week = try @weeks.get(@weeks.partition_point(each => each.number < number))
   if week.number == number { week.monday } else { none }
 }
+
+// Returns the weeks that hold the days from `first` to `last`, which must be within the calendar.
+pub fn Calendar.weeks_holding(self, first: Day, last: Day) -> [Week] {
+  require first <= last
+  require not @weeks.is_empty() and first >= @weeks[0].monday
+  require last < @weeks[@weeks.size - 1].monday + 7
+
+  start = @weeks[0].monday
+  @weeks[(first - start) / 7..(last - start) / 7 + 1]
+}

@@ -1,12 +1,17 @@
 // What the grower's file says.
-import ./calendar { Day }
+import ./calendar { Day, WeekNumber }
 import ./weights { Weight }
 
 // These limits are far beyond any farm's. They keep the plan's arithmetic within an Int.
 pub type Days = Int where 0 <= it <= 3650
 pub type Count = Int where 0 <= it <= 1_000_000
 
-pub data Farm { supplies: List<Supply> = [], crops: List<Crop> = [] }
+pub data Farm {
+  supplies: List<Supply> = [],
+  crops: List<Crop> = [],
+  growing: List<Growing> = [],
+  bookings: List<Booking> = [],
+}
 
 pub type SupplyId = index of Farm.supplies
 pub type CropId = index of Farm.crops
@@ -33,6 +38,22 @@ pub data Ingredient { supply: SupplyId, per_block: Weight }
 // `days` counts from inoculation. A crop's flushes are listed from the earliest.
 pub data Flush { days: Days, per_block: Weight }
 pub type Flushes = List<Flush> where it.size > 0
+
+// Blocks of one crop that are inoculated on one day.
+pub data Batch { crop: CropId, blocks: Blocks, day: Day }
+pub type Blocks = Int where it >= 0
+
+pub data Growing { line: Int, batch: Batch }
+
+// A row of [orders], which asks for the same weight in each week from `first` to `last`.
+pub data Booking {
+  line: Int,
+  restaurant: Text,
+  crop: CropId,
+  weight: Weight,
+  first: WeekNumber,
+  last: WeekNumber,
+}
 
 // Something wrong on a line of the file.
 pub data Mistake { line: Int, message: Text }

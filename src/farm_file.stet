@@ -1,6 +1,9 @@
 // Reads the farm file. README.md describes its format.
 import unicode
-import ./farm { Crop, CropId, Farm, Flush, Flushes, Ingredient, Kind, Lot, Supply, SupplyId }
+import ./farm {
+  Batch, Booking, Crop, CropId, Farm, Flush, Flushes, Growing, Ingredient, Kind, Lot, Supply,
+  SupplyId,
+}
 import ./rows { Row }
 
 pub fn parse(text: Str) -> Farm {
@@ -13,6 +16,8 @@ pub fn parse(text: Str) -> Farm {
   flush_rows = all.filter(each => each.section is :flushes)
   for row in all.filter(each => each.section is :crops) { add_crop(edit farm, row, flush_rows) }
   for row in flush_rows { _ = find_crop(farm, row, row.cells[0]) }
+  for row in all.filter(each => each.section is :growing) { add_growing(edit farm, row) }
+  for row in all.filter(each => each.section is :orders) { add_booking(edit farm, row) }
 
   farm
 }
@@ -98,4 +103,31 @@ fn parse_flushes(crop: Str, flush_rows: [Row]) -> List<Flush> {
   }
 
   flushes
+}
+
+fn add_growing(edit farm: Farm, row: Row) {
+  batch = Batch {
+    crop: find_crop(farm, row, row.cells[0]),
+    blocks: row.count("block", row.cells[1]),
+    day: row.date(row.cells[2]),
+  }
+
+  farm.growing.push(Growing { line: row.line, batch })
+}
+
+fn add_booking(edit farm: Farm, row: Row) {
+  crop = find_crop(farm, row, row.cells[1])
+  weight = row.weight(row.cells[2])
+  (from, to) = row.cells[3].cut_text(" to ")
+  first = row.week(from.trim())
+  last = row.week((to else from).trim())
+  if last < first { fail row.mistake("the order ends before it begins") }
+  farm.bookings.push(Booking {
+    line: row.line,
+    restaurant: row.cells[0],
+    crop,
+    weight,
+    first,
+    last,
+  })
 }

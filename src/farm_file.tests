@@ -25,6 +25,22 @@ test "stock is read, even before its supply and in another case" {
     == [Lot { line: 3, bags: 3, expires: day("2027-03-01"), arrives: day("2027-01-08") }]
 }
 
+test "growing batches and orders are read" {
+  farm = parse(
+    recipes + """
+      [growing]
+      shiitake | 12 blocks | 2026-12-08
+      [orders]
+      Pier #9, Inc. | oyster | 2.5 kg | 2026-W53
+      Chez Anna     | oyster | 1 kg   | 2026-W52 to 2027-W02
+      """
+  )
+  expect farm.growing.map(each => (Int(each.batch.crop), each.batch.blocks, each.batch.day))
+    == [(1, 12, day("2026-12-08"))]
+  expect farm.bookings.map(each => "{each.restaurant} {each.weight} {each.first} {each.last}")
+    == ["Pier #9, Inc. 2500 2026-W53 2026-W53", "Chez Anna 1000 2026-W52 2027-W02"]
+}
+
 test "comments, blank lines and a Windows editor's marks are skipped" {
   expect parse("\u{feff}# My farm\r\n\r\n" + recipes.replace("\n", "\r\n")) == parse(recipes)
 }
@@ -51,6 +67,10 @@ test "a mistake is reported with its line" {
     ("[crops]\nenoki | oyster spawn | 1 g | sawdust | 1 g", `"enoki" has no row under [flushes]`),
     ("[flushes]\nenoki | 9 days | 1 kg", `"enoki" isn't listed under [crops]`),
     ("[flushes]\noyster | 14 days | 1 kg", "each flush must be later than the last"),
+    ("[growing]\noyster | 3 bags | 2026-12-07", "expected a whole number such as 3 blocks"),
+    ("[orders]\nAnna | enoki | 1 kg | 2027-W01", `"enoki" isn't listed under [crops]`),
+    ("[orders]\nAnna | oyster | 1 kg | 2027-01-04", "expected a week"),
+    ("[orders]\nAnna | oyster | 1 kg | 2027-W01 to 2026-W53", "the order ends before it begins"),
   )
   expect mistake_in(recipes + rows).starts_with("13: {message}")
 }

@@ -79,6 +79,10 @@ pub fn Row.days(self, text: Str) -> Days {
   fail @expected("a time such as 10 days, up to 3650 days", text)
 }
 
+pub fn Row.week(self, text: Str) -> WeekNumber {
+  WeekNumber.read(text) else fail @expected("a week such as 2027-W05", text)
+}
+
 pub fn Row.date(self, text: Str) -> Day {
   date = time.Date.read(text) else fail @expected("a date such as 2027-01-04", text)
   date.day_number()
