@@ -1,0 +1,168 @@
+// Finds the bags of one supply for each batch: from stock if it can, and otherwise by buying them.
+import ./calendar { Day, Monday, monday_of }
+import ./farm { Batch, Crop, Farm, Lot, Supply, SupplyId }
+import ./weights { Grams }
+
+pub type Bags = Int where it >= 0
+
+// Bags that are taken from stock. `lot` is a position in the supply's lots.
+pub data Draw { lot: Size, bags: Bags }
+
+// `day` is when it's ordered.
+pub data Purchase { day: Monday, bags: Bags }
+
+// Where one batch gets one supply. The batch has these bags to itself.
+pub data Source { batch: Batch, grams: Grams, draws: List<Draw>, purchase: Purchase? }
+
+pub spec fn drawn(draws: [Draw], lot: Int) -> Int {
+  draws.sum(draw => if draw.lot == lot { draw.bags } else { 0 })
+}
+
+pub spec fn uses_no_bag_twice(supply: Supply, sources: [Source]) -> Bool {
+  every index, lot in supply.lots {
+    sources.sum(source => drawn(source.draws, index)) <= lot.bags
+  }
+}
+
+// Each bag that's drawn has arrived by this day, and expires after it.
+pub spec fn draws_good_bags(lots: [Lot], draws: [Draw], day: Int) -> Bool {
+  every draw in draws {
+    draw.lot < lots.size
+      and not (lots[draw.lot].expires is some(expiry) and expiry <= day)
+      and not (lots[draw.lot].arrives is some(arrival) and arrival > day)
+  }
+}
+
+pub spec fn buys_in_time(supply: Supply, source: Source, today: Int) -> Bool {
+  if source.purchase is some(purchase) {
+    today <= purchase.day and purchase.day + supply.lead_days <= source.batch.day
+  } else {
+    true
+  }
+}
+
+// The bags hold what the batch's recipe calls for, and one bag fewer wouldn't.
+pub spec fn has_just_enough(farm: Farm, id: SupplyId, source: Source) -> Bool {
+  crop = farm.crops[source.batch.crop]
+  spawn = if crop.spawn.supply == id { crop.spawn.per_block } else { 0 }
+  substrate = if crop.substrate.supply == id { crop.substrate.per_block } else { 0 }
+  bought = if source.purchase is some(purchase) { purchase.bags } else { 0 }
+  bags = source.draws.sum(draw => draw.bags) + bought
+  bag = farm.supplies[id].bag
+  (bags - 1) * bag < source.batch.blocks * (spawn + substrate) <= bags * bag
+}
+
+// The stock rules, for all the batches that are made with one supply.
+pub spec fn is_sound(
+  farm: Farm,
+  id: SupplyId,
+  today: Int,
+  batches: [Batch],
+  sources: [Source],
+) -> Bool {
+  supply = farm.supplies[id]
+  sources.map(source => source.batch) == batches.filter(
+    batch => farm.crops[batch.crop].spawn.supply == id
+      or farm.crops[batch.crop].substrate.supply == id
+  )
+    and uses_no_bag_twice(supply, sources)
+    and every source in sources {
+      has_just_enough(farm, id, source)
+        and draws_good_bags(supply.lots, source.draws, source.batch.day)
+        and buys_in_time(supply, source, today)
+    }
+}
+
+// Returns the last Monday on which an order would arrive by `day`, unless that's already past.
+pub fn buying_day(supply: Supply, today: Monday, day: Day) -> Monday? {
+  monday = monday_of(day - supply.lead_days)
+  if monday >= today { monday } else { none }
+}
+
+fn is_usable(lot: Lot, day: Day) -> Bool {
+  if lot.expires is some(expiry) and day >= expiry { return false }
+  day >= (lot.arrives else day)
+}
+
+fn grams_per_block(crop: Crop, id: SupplyId) -> Grams {
+  spawn = if crop.spawn.supply == id { crop.spawn.per_block } else { 0 }
+  substrate = if crop.substrate.supply == id { crop.substrate.per_block } else { 0 }
+  spawn + substrate
+}
+
+// Returns the lots' positions, with the first to expire first.
+fn by_expiry(lots: [Lot]) -> List<Size> {
+  var positions: List<Size> = List.filled_by(lots.size, index => index)
+  positions.sort_by_int(index => lots[index].expires else Int.max_value())
+  positions
+}
+
+// Takes as many as it can of the bags that are wanted, trying the lots in the order given. `left`
+// counts the bags that are still in each lot.
+fn draw_bags(
+  lots: [Lot],
+  order: [Size],
+  edit left: List<Bags>,
+  day: Day,
+  wanted: Bags,
+) -> List<Draw> {
+  require left.size == lots.size
+  claim left.size == lots.size
+  claim every lot in 0..lots.size { left[lot] + drawn(result, lot) == (old left)[lot] }
+  claim result.sum(draw => draw.bags) <= wanted
+  claim draws_good_bags(lots, result, day)
+
+  var draws = List<Draw>(), missing = wanted
+  for lot in order {
+    if missing == 0 { break }
+    bags = min(left[lot], missing)
+    if bags == 0 or not is_usable(lots[lot], day) { continue }
+    left[lot] -= bags
+    missing -= bags
+    draws.push(Draw { lot, bags })
+  }
+
+  draws
+}
+
+// Returns a source for each batch that's made with this supply, or none if a batch lacks bags that
+// can't be bought in time.
+//
+// The batches should be in order of their days. Then stock goes first to those that can't wait for
+// a delivery, and using what expires first makes it last as long as any other choice would.
+pub fn allot(farm: Farm, id: SupplyId, today: Monday, batches: [Batch]) -> List<Source>? {
+  claim if result is some(sources) { is_sound(farm, id, today, batches, sources) }
+
+  supply = farm.supplies[id]
+  order = by_expiry(supply.lots)
+  var left: List<Bags> = supply.lots.map(lot => lot.bags)
+  var sources = List<Source>()
+  for batch in batches {
+    invariant left.size == supply.lots.size
+    invariant every index, lot in supply.lots {
+      left[index] + sources.sum(source => drawn(source.draws, index)) == lot.bags
+    }
+
+    invariant every source in sources { has_just_enough(farm, id, source) }
+    invariant every source in sources {
+      draws_good_bags(supply.lots, source.draws, source.batch.day)
+    }
+
+    invariant every source in sources { buys_in_time(supply, source, today) }
+
+    per_block = grams_per_block(farm.crops[batch.crop], id)
+    if per_block == 0 { continue }
+    grams = batch.blocks * per_block
+    wanted = grams.ceil_div(supply.bag)
+    draws = draw_bags(supply.lots, order, edit left, batch.day, wanted)
+    missing = wanted - draws.sum(draw => draw.bags)
+    var purchase: Purchase? = none
+    if missing > 0 {
+      purchase = Purchase { day: try buying_day(supply, today, batch.day), bags: missing }
+    }
+
+    sources.push(Source { batch, grams, draws, purchase })
+  }
+
+  sources
+}
