@@ -1,0 +1,116 @@
+// Chooses the new batches, by working backward from each order that the harvests don't cover.
+import ./calendar { Monday }
+import ./demand { Order }
+import ./farm { Batch, Blocks, Crop, CropId, Farm, Flush, SupplyId }
+import ./harvests { Harvest, Unsold }
+import ./stock
+import ./weights { Grams }
+
+// The blocks to inoculate. A crop has at most one batch on a Monday, which its orders share.
+pub type Schedule { pub readonly today: Monday, blocks: Map<(Monday, CropId), Blocks> }
+  claim every key, _ in @blocks { key.0 >= @today }
+
+// Why no more can be grown for an order.
+pub type Obstacle = too_late | lacks(List<SupplyId>)
+
+// Serves the orders in turn, so an order only gets scarce stock that those before it don't need.
+pub fn for_orders(farm: Farm, today: Monday, expected: [Harvest], orders: [Order]) -> Schedule {
+  claim result.today == today
+
+  var schedule = Schedule { today, blocks: Map() }, unsold = Unsold.new()
+  unsold.add(expected)
+  for order in orders {
+    crop = farm.crops[order.crop]
+
+    // A later flush needs an earlier start, which helps if stock is about to expire.
+    for flush in crop.flushes {
+      shortfall = order.weight - unsold.left(order.crop, order.monday)
+      monday = start_for(order, flush)
+      if shortfall <= 0 or monday < today { break }
+      wanted = shortfall.ceil_div(yield_in_week_of(crop, flush))
+      blocks = schedule.add_up_to(farm, order.crop, monday, wanted)
+      unsold.add(harvests.of_batch(farm, Batch { crop: order.crop, blocks, day: monday }))
+    }
+
+    _ = unsold.sell(order)
+  }
+
+  schedule
+}
+
+// Returns the Monday on which to inoculate, for this flush to come in the order's week.
+fn start_for(order: Order, flush: Flush) -> Monday { order.monday - flush.days / 7 * 7 }
+
+// What a block yields in the week of this flush, which may have a second flush in it.
+fn yield_in_week_of(crop: Crop, flush: Flush) -> Grams {
+  crop.flushes.filter(other => other.days / 7 == flush.days / 7).sum(other => other.per_block)
+}
+
+// Adds as many of the blocks as there are bags for, and returns how many that is.
+fn Schedule.add_up_to(
+  edit self,
+  farm: Farm,
+  crop: CropId,
+  monday: Monday,
+  wanted: Blocks,
+) -> Blocks {
+  require monday >= @today
+  claim @today == old @today
+
+  // This is a binary search, which first tries them all since that usually works.
+  var possible = 0, too_many = wanted + 1, blocks = wanted
+  while possible + 1 < too_many {
+    if @lacking(farm, Batch { crop, blocks, day: monday }).is_empty() {
+      possible = blocks
+    } else {
+      too_many = blocks
+    }
+
+    blocks = (possible + too_many) / 2
+  }
+
+  if possible > 0 { @blocks.get_or_insert((monday, crop), 0) += possible }
+  possible
+}
+
+// Returns the supplies that would run out if these blocks were added.
+fn Schedule.lacking(self, farm: Farm, extra: Batch) -> List<SupplyId> {
+  crop = farm.crops[extra.crop]
+  [crop.spawn.supply, crop.substrate.supply].filter(id => not @has_bags(farm, id, extra))
+}
+
+// Only the batches that start before a purchase could arrive depend on stock. It's allotted to them
+// afresh each time, since the best lot for one batch depends on the others.
+fn Schedule.has_bags(self, farm: Farm, id: SupplyId, extra: Batch) -> Bool {
+  supply = farm.supplies[id]
+  if stock.buying_day(supply, @today, extra.day) is not none { return true }
+
+  var early = List<Batch>(), monday = @today
+  while stock.buying_day(supply, @today, monday) is none {
+    for crop: CropId, _ in farm.crops {
+      var blocks = @blocks.get((monday, crop)) else 0
+      if (monday, crop) == (extra.day, extra.crop) { blocks += extra.blocks }
+      if blocks > 0 { early.push(Batch { crop, blocks, day: monday }) }
+    }
+
+    monday += 7
+  }
+
+  stock.allot(farm, id, @today, early) is not none
+}
+
+// Says what stops another block from having its first flush in the week of a short order.
+pub fn Schedule.obstacle(self, farm: Farm, order: Order) -> Obstacle {
+  monday = start_for(order, farm.crops[order.crop].flushes[0])
+  if monday < @today { return :too_late }
+  :lacks(@lacking(farm, Batch { crop: order.crop, blocks: 1, day: monday }))
+}
+
+// Returns the batches by date, and then in the order of the file's crops.
+pub fn Schedule.batches(self) -> List<Batch> {
+  claim every batch in result { batch.day >= @today }
+
+  var batches = @blocks.map((key, blocks) => Batch { crop: key.1, blocks, day: key.0 })
+  batches.sort_by(batch => (batch.day, batch.crop))
+  batches
+}
