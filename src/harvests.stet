@@ -13,13 +13,12 @@ spec fn is_in_week(day: Int, monday: Int) -> Bool { monday <= day < monday + 7 }
 
 // What one batch yields of a crop in a week, by the grower's own times and yields.
 spec fn batch_yield(farm: Farm, batch: Batch, crop: CropId, monday: Int) -> Int {
-  farm.crops[batch.crop].flushes.sum(
-    flush => if batch.crop == crop and is_in_week(batch.day + flush.days, monday) {
-      batch.blocks * flush.per_block
-    } else {
-      0
-    }
-  )
+  recipe = farm.crops.get(Int(batch.crop)) else return 0
+  recipe.flushes.sum(flush => if batch.crop == crop and is_in_week(batch.day + flush.days, monday) {
+    batch.blocks * flush.per_block
+  } else {
+    0
+  })
 }
 
 pub spec fn grown(farm: Farm, batches: [Batch], crop: CropId, monday: Int) -> Int {

@@ -14,18 +14,18 @@ pub data Purchase { day: Monday, bags: Bags }
 // Where one batch gets one supply. The batch has these bags to itself.
 pub data Source { batch: Batch, grams: Grams, draws: List<Draw>, purchase: Purchase? }
 
-pub spec fn drawn(draws: [Draw], lot: Int) -> Int {
+spec fn drawn(draws: [Draw], lot: Int) -> Int {
   draws.sum(draw => if draw.lot == lot { draw.bags } else { 0 })
 }
 
-pub spec fn uses_no_bag_twice(supply: Supply, sources: [Source]) -> Bool {
+spec fn uses_no_bag_twice(supply: Supply, sources: [Source]) -> Bool {
   every index, lot in supply.lots {
     sources.sum(source => drawn(source.draws, index)) <= lot.bags
   }
 }
 
 // Each bag that's drawn has arrived by this day, and expires after it.
-pub spec fn draws_good_bags(lots: [Lot], draws: [Draw], day: Int) -> Bool {
+spec fn draws_good_bags(lots: [Lot], draws: [Draw], day: Int) -> Bool {
   every draw in draws {
     draw.lot < lots.size
       and not (lots[draw.lot].expires is some(expiry) and expiry <= day)
@@ -33,7 +33,7 @@ pub spec fn draws_good_bags(lots: [Lot], draws: [Draw], day: Int) -> Bool {
   }
 }
 
-pub spec fn buys_in_time(supply: Supply, source: Source, today: Int) -> Bool {
+spec fn buys_in_time(supply: Supply, source: Source, today: Int) -> Bool {
   if source.purchase is some(purchase) {
     today <= purchase.day and purchase.day + supply.lead_days <= source.batch.day
   } else {
@@ -41,15 +41,19 @@ pub spec fn buys_in_time(supply: Supply, source: Source, today: Int) -> Bool {
   }
 }
 
-// The bags hold what the batch's recipe calls for, and one bag fewer wouldn't.
-pub spec fn has_just_enough(farm: Farm, id: SupplyId, source: Source) -> Bool {
-  crop = farm.crops[source.batch.crop]
+// What the batch's recipe calls for of a supply, for each block.
+spec fn recipe_grams(farm: Farm, batch: Batch, id: SupplyId) -> Int {
+  crop = farm.crops.get(Int(batch.crop)) else return 0
   spawn = if crop.spawn.supply == id { crop.spawn.per_block } else { 0 }
   substrate = if crop.substrate.supply == id { crop.substrate.per_block } else { 0 }
+  spawn + substrate
+}
+
+// The bags hold this many grams, and one bag fewer wouldn't.
+spec fn has_just_enough(supply: Supply, source: Source, grams: Int) -> Bool {
   bought = if source.purchase is some(purchase) { purchase.bags } else { 0 }
   bags = source.draws.sum(draw => draw.bags) + bought
-  bag = farm.supplies[id].bag
-  (bags - 1) * bag < source.batch.blocks * (spawn + substrate) <= bags * bag
+  source.grams == grams and (bags - 1) * supply.bag < grams <= bags * supply.bag
 }
 
 // The stock rules, for all the batches that are made with one supply.
@@ -60,14 +64,11 @@ pub spec fn is_sound(
   batches: [Batch],
   sources: [Source],
 ) -> Bool {
-  supply = farm.supplies[id]
-  sources.map(source => source.batch) == batches.filter(
-    batch => farm.crops[batch.crop].spawn.supply == id
-      or farm.crops[batch.crop].substrate.supply == id
-  )
+  supply = farm.supplies.get(Int(id)) else return false
+  sources.map(source => source.batch) == batches.filter(batch => recipe_grams(farm, batch, id) > 0)
     and uses_no_bag_twice(supply, sources)
     and every source in sources {
-      has_just_enough(farm, id, source)
+      has_just_enough(supply, source, source.batch.blocks * recipe_grams(farm, source.batch, id))
         and draws_good_bags(supply.lots, source.draws, source.batch.day)
         and buys_in_time(supply, source, today)
     }
@@ -143,7 +144,10 @@ pub fn allot(farm: Farm, id: SupplyId, today: Monday, batches: [Batch]) -> List<
       left[index] + sources.sum(source => drawn(source.draws, index)) == lot.bags
     }
 
-    invariant every source in sources { has_just_enough(farm, id, source) }
+    invariant every source in sources {
+      has_just_enough(supply, source, source.batch.blocks * recipe_grams(farm, source.batch, id))
+    }
+
     invariant every source in sources {
       draws_good_bags(supply.lots, source.draws, source.batch.day)
     }

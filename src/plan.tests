@@ -1,0 +1,190 @@
+// Plans small random farms, and judges each plan by slow models that handle one bag or one block at
+// a time. The models call none of the planner's code.
+import random
+import ./farm { Crop, Flush, Growing, Ingredient, Kind, Lot, Supply }
+
+const today: Monday = 20_808  // This is 2026-12-21, so the plans run through week 53.
+
+// It has two crops, which share a substrate and sometimes a spawn. Stock is scarce.
+fn random_farm(edit rng: random.Rng, max_lead_days: Size) -> Farm {
+  var farm = Farm {}
+  for kind in [Kind.spawn, Kind.spawn, Kind.substrate] {
+    var lots = List<Lot>()
+    for line in 0..rng.below(4) {
+      expires: Int? = if rng.below(4) > 0 { today - 2 + rng.below(30) } else { none }
+      arrives: Int? = if rng.below(3) == 0 { today + rng.below(22) } else { none }
+      lots.push(Lot { line, bags: rng.below(4), expires, arrives })
+    }
+
+    bag = 1 + rng.below(6)
+    lead_days = rng.below(max_lead_days + 1)
+    farm.supplies.push(Supply { name: "", kind, bag, lead_days, supplier: "", lots })
+  }
+
+  for _ in 0..2 {
+    var flushes = List<Flush>(), days = 0
+    for _ in 0..=rng.below(3) {
+      days += 1 + rng.below(15)
+      flushes.push(Flush { days, per_block: 1 + rng.below(4) })
+    }
+
+    spawn = Ingredient {
+      supply: SupplyId.at(farm.supplies, rng.below(2)),
+      per_block: 1 + rng.below(3),
+    }
+
+    substrate = Ingredient { supply: SupplyId.at(farm.supplies, 2), per_block: 1 + rng.below(3) }
+    farm.crops.push(Crop { name: "", spawn, substrate, flushes })
+  }
+
+  for line in 0..rng.below(3) {
+    crop = CropId.at(farm.crops, rng.below(2))
+    batch = Batch { crop, blocks: rng.below(4), day: today - rng.below(20) }
+    farm.growing.push(Growing { line, batch })
+  }
+
+  farm
+}
+
+fn random_orders(edit rng: random.Rng, farm: Farm) -> List<Order> {
+  var orders = List<Order>()
+  for week in 0..8 {
+    for _ in 0..rng.below(3) {
+      crop = CropId.at(farm.crops, rng.below(2))
+      orders.push(Order {
+        restaurant: "",
+        crop,
+        weight: 1 + rng.below(9),
+        monday: today + 7 * week,
+      })
+    }
+  }
+
+  orders
+}
+
+fn model_yield(farm: Farm, batches: [Batch], crop: CropId, monday: Int) -> Int {
+  var grams = 0
+  for batch in farm.growing.map(each => each.batch) + batches {
+    for flush in farm.crops[batch.crop].flushes {
+      if batch.crop == crop and monday <= batch.day + flush.days <= monday + 6 {
+        grams += batch.blocks * flush.per_block
+      }
+    }
+  }
+
+  grams
+}
+
+fn with_one_more_block(batches: [Batch], crop: CropId, day: Int) -> List<Batch> {
+  var more = copy batches
+  match more.find_where(batch => batch.crop == crop and batch.day == day) {
+    some(index) => more[index].blocks += 1
+    none => more.push(Batch { crop, blocks: 1, day })
+  }
+
+  more
+}
+
+// Finds a bag for one use, moving other uses to other bags if that helps. This is the textbook
+// search for a matching, so it finds a way if there is one.
+fn find_bag(day: Int, bags: [Lot], edit used_on: List<Int?>, edit tried: Set<Int>) -> Bool {
+  for index, bag in bags {
+    is_good = (bag.arrives else day) <= day < (bag.expires else day + 1)
+    if not is_good or tried.has(index) { continue }
+    tried.add(index)
+    if used_on[index] is some(other) and not find_bag(other, bags, edit used_on, edit tried) {
+      continue
+    }
+
+    used_on[index] = day
+    return true
+  }
+
+  false
+}
+
+fn model_has_bags(farm: Farm, id: SupplyId, batches: [Batch]) -> Bool {
+  supply = farm.supplies[id]
+  bags = supply.lots.flat_map(lot => List.filled(lot.bags, lot))
+  var used_on = List<Int?>.filled(bags.size, none)
+  for batch in batches.filter(each => each.day < today + supply.lead_days) {
+    crop = farm.crops[batch.crop]
+    for ingredient in [crop.spawn, crop.substrate].filter(each => each.supply == id) {
+      for _ in 0..(batch.blocks * ingredient.per_block).ceil_div(supply.bag) {
+        var tried = Set<Int>()
+        if not find_bag(batch.day, bags, edit used_on, edit tried) { return false }
+      }
+    }
+  }
+
+  true
+}
+
+fn model_lacking(farm: Farm, batches: [Batch]) -> List<SupplyId> {
+  List
+    .filled_by(3, index => SupplyId.at(farm.supplies, index))
+    .filter(id => not model_has_bags(farm, id, batches))
+}
+
+// Adds one block at a time for each order, by the earliest flush that there are bags for.
+fn model_batches(farm: Farm, orders: [Order]) -> List<Batch> {
+  var batches = List<Batch>()
+  for index, order in orders {
+    due = orders[..index + 1].filter(
+      each => each.crop == order.crop and each.monday == order.monday
+    )
+    var start = order.monday
+    while start >= today {
+      more = with_one_more_block(batches, order.crop, start)
+      before = model_yield(farm, batches, order.crop, order.monday)
+      helps = before < due.sum(each => each.weight)
+        and before < model_yield(farm, more, order.crop, order.monday)
+      if helps and model_lacking(farm, more).is_empty() { batches = more } else { start -= 7 }
+    }
+  }
+
+  batches.sorted_by(batch => (batch.day, batch.crop))
+}
+
+test "the batches are those of a grower who adds one block at a time" (seed: Int) {
+  var rng = random.new(seed)
+  farm = random_farm(edit rng, 30)
+  orders = random_orders(edit rng, farm)
+  expect make(farm, today, orders).batches == model_batches(farm, orders)
+}
+
+test "no block could be added for a short order, and the reason that's given is true" (seed: Int) {
+  var rng = random.new(seed)
+  farm = random_farm(edit rng, 30)
+  plan = make(farm, today, random_orders(edit rng, farm))
+  for shortage in plan.shortages {
+    order = shortage.delivery.order
+    before = model_yield(farm, plan.batches, order.crop, order.monday)
+    var obstacle = Obstacle.too_late
+    for start in today..=order.monday by 7 {
+      more = with_one_more_block(plan.batches, order.crop, start)
+      if model_yield(farm, more, order.crop, order.monday) == before { continue }
+      lacking = model_lacking(farm, more)
+      expect not lacking.is_empty()
+      obstacle = :lacks(lacking)
+    }
+
+    expect shortage.obstacle == obstacle
+  }
+}
+
+test "nothing is bought while a good bag is left on the shelf" (seed: Int) {
+  var rng = random.new(seed)
+  farm = random_farm(edit rng, 10)
+  for allotment in make(farm, today, random_orders(edit rng, farm)).allotments {
+    draws = allotment.sources.flat_map(source => source.draws)
+    for index, lot in farm.supplies[allotment.supply].lots {
+      if draws.filter(draw => draw.lot == index).sum(draw => draw.bags) == lot.bags { continue }
+      for source in allotment.sources.filter(each => each.purchase is not none) {
+        day = source.batch.day
+        expect not (lot.arrives else day) <= day < (lot.expires else day + 1)
+      }
+    }
+  }
+}
