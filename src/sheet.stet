@@ -1,0 +1,212 @@
+// Lays out a plan as the grower's weekly sheets, with every short order listed above them.
+import time
+import unicode
+import ./calendar { Day, Monday, Week, monday_of }
+import ./demand { Demand }
+import ./farm { Batch, CropId, Farm, Supply, SupplyId }
+import ./harvests { Delivery, Harvest }
+import ./plan { Plan, Shortage }
+import ./stock { Source }
+import ./weights { kg }
+
+// The rows of a table, each with its cells.
+type Rows = List<List<Text>>
+
+// `max_weeks` limits the weekly sheets. The short orders are always listed in full.
+pub fn render(farm: Farm, demand: Demand, plan: Plan, max_weeks: Int?) -> Text {
+  weeks = demand.calendar.weeks_holding(demand.today, last_day(demand, plan))
+  var text = "Buying plan from {title(weeks[0])}\n\n{summary(farm, demand, plan)}"
+
+  batches = plan.batches.group_by(batch => batch.day)
+  harvests = plan.harvests.sorted_by(each => each.day).group_by(each => monday_of(each.day))
+  deliveries = plan.deliveries.group_by(each => each.order.monday)
+  purchases = purchase_rows(farm, plan)
+  sources = sources_by_batch(plan)
+  for week in weeks.first_items(max_weeks else weeks.size) {
+    picked = harvests.get(week.monday) else []
+    due = deliveries.get(week.monday) else []
+    started = batches.get(week.monday) else []
+    tasks = section("Buy", purchases.get(week.monday) else [])
+      + section("Inoculate", started.flat_map(batch => batch_rows(farm, sources, batch)))
+      + section("Pick", picked.filter(each => each.grams > 0).map(each => harvest_row(farm, each)))
+      + section("Deliver", due.map(each => delivery_row(farm, each)))
+      + section("Spare", spare_rows(farm, picked, due))
+    text.add("\n=== {title(week)} ===\n")
+    text.add(if tasks.is_empty() { "Nothing to do.\n" } else { tasks })
+  }
+
+  text
+}
+
+// The sheets run to the last delivery or the last flush.
+fn last_day(demand: Demand, plan: Plan) -> Day {
+  days = plan.harvests.map(each => each.day) + demand.orders.map(order => Day(order.monday))
+  max(days.max() else demand.today, demand.today)
+}
+
+fn date(day: Day) -> time.Date { time.Date.from_day_number(day) }
+fn title(week: Week) -> Text { "{week.number}, Monday {date(week.monday)}" }
+fn bags(count: Int) -> Text { count.with_noun("bag") }
+
+fn section(heading: Str, rows: [List<Text>]) -> Text {
+  if rows.is_empty() { return "" }
+  var text = "{heading}\n"
+  for line in unicode.format_table(rows, []).lines() { text.add("  {line}\n") }
+  text
+}
+
+fn summary(farm: Farm, demand: Demand, plan: Plan) -> Text {
+  orders = plan.deliveries.size.with_noun("order")
+  verdict = if plan.deliveries.is_empty() {
+    "There are no orders to plan for.\n"
+  } else if plan.shortages.is_empty() {
+    "Every order is covered ({orders}).\n"
+  } else {
+    missing = kg(plan.shortages.sum(each => each.delivery.short))
+    section(
+      "SHORT: {plan.shortages.size.with_commas()} of {orders}, by {missing} in all",
+      plan.shortages.map(each => shortage_row(farm, demand, each)),
+    )
+  }
+
+  notes = past_order_notes(demand) + expiry_notes(farm, plan, last_day(demand, plan))
+  verdict + section("Notes", notes.map(note => [note]))
+}
+
+fn shortage_row(farm: Farm, demand: Demand, shortage: Shortage) -> List<Text> {
+  order = shortage.delivery.order
+  crop = farm.crops[order.crop]
+  reason = match shortage.obstacle {
+    :too_late => "too late to grow before {date(demand.today + crop.flushes[0].days)}"
+    :lacks(supplies) =>
+      "can't get enough {supplies.map(id => farm.supplies[id].name).join(" or ")} in time"
+  }
+
+  week = demand.calendar.weeks_holding(order.monday, order.monday)[0]
+  amount = "{kg(shortage.delivery.short)} short of {kg(order.weight)}"
+  ["{week.number}", order.restaurant, crop.name, amount, reason]
+}
+
+fn past_order_notes(demand: Demand) -> List<Text> {
+  if demand.past_lines.is_empty() { return [] }
+  noun = if demand.past_lines.size == 1 { "line" } else { "lines" }
+  lines = demand.past_lines.map(line => "{line}").join(", ")
+  ["Orders for weeks before {date(demand.today)} are left out ({noun} {lines})."]
+}
+
+// Names the stock that goes unused, and expires by the plan's last day.
+fn expiry_notes(farm: Farm, plan: Plan, until: Day) -> List<Text> {
+  var notes = List<Text>()
+  for allotment in plan.allotments {
+    supply = farm.supplies[allotment.supply]
+    var unused: List<Int> = supply.lots.map(lot => lot.bags)
+    for draw in allotment.sources.flat_map(source => source.draws) { unused[draw.lot] -= draw.bags }
+    for index, lot in supply.lots {
+      if unused[index] > 0 and lot.expires is some(expiry) and expiry <= until {
+        notes.push(
+          "Unused at expiry on {date(expiry)}: {bags(unused[index])} of {supply.name} (line {lot.line})."
+        )
+      }
+    }
+  }
+
+  notes
+}
+
+// A Monday's purchases of one supply make one row. They're all for the same inoculation day.
+fn purchase_rows(farm: Farm, plan: Plan) -> Map<Monday, Rows> {
+  var rows = Map<Monday, Rows>()
+  for allotment in plan.allotments {
+    supply = farm.supplies[allotment.supply]
+    var totals = Map<(Monday, Day), Int>()
+    for source in allotment.sources {
+      if source.purchase is some(purchase) {
+        totals.get_or_insert((purchase.day, source.batch.day), 0) += purchase.bags
+      }
+    }
+
+    for (monday, needed), count in totals {
+      rows.get_or_insert(monday, []).push([
+        bags(count),
+        "{supply.name} ({kg(supply.bag)})",
+        "from {supply.supplier}",
+        "arrives {date(monday + supply.lead_days)}, for {date(needed)}",
+      ])
+    }
+  }
+
+  rows
+}
+
+type Sources = Map<(Batch, SupplyId), Source>
+
+fn sources_by_batch(plan: Plan) -> Sources {
+  var sources = Sources()
+  for allotment in plan.allotments {
+    for source in allotment.sources { sources[(source.batch, allotment.supply)] = source }
+  }
+
+  sources
+}
+
+fn batch_rows(farm: Farm, sources: Sources, batch: Batch) -> Rows {
+  crop = farm.crops[batch.crop]
+  first_flush = date(batch.day + crop.flushes[0].days)
+  var rows: Rows = [[crop.name, batch.blocks.with_noun("block"), "first flush {first_flush}"]]
+  for id in [crop.spawn.supply, crop.substrate.supply] {
+    source = sources.get((batch, id)) else panic("a batch has a source for both its supplies")
+    supply = farm.supplies[id]
+    rows.push(["  {supply.name}", kg(source.grams), origins(supply, source)])
+  }
+
+  rows
+}
+
+fn origins(supply: Supply, source: Source) -> Text {
+  var parts =
+    source.draws.map(draw => "{bags(draw.bags)} from stock (line {supply.lots[draw.lot].line})")
+  if source.purchase is some(purchase) {
+    parts.push("{bags(purchase.bags)} bought {date(purchase.day)}")
+  }
+
+  parts.join(", ")
+}
+
+const weekdays: [Str; 7] = ["Mon", "Tue", "Wed", "Thu", "Fri", "Sat", "Sun"]
+
+fn harvest_row(farm: Farm, harvest: Harvest) -> List<Text> {
+  day = date(harvest.day)
+  batch = harvest.batch
+  [
+    "{weekdays[day.weekday() - 1]} {day}",
+    farm.crops[batch.crop].name,
+    kg(harvest.grams),
+    "flush {harvest.flush} of {batch.blocks.with_noun("block")} from {date(batch.day)}",
+  ]
+}
+
+fn delivery_row(farm: Farm, delivery: Delivery) -> List<Text> {
+  order = delivery.order
+  status = if delivery.short == 0 {
+    "covered"
+  } else {
+    "SHORT by {kg(delivery.short)}, send {kg(delivery.covered)}"
+  }
+
+  [order.restaurant, farm.crops[order.crop].name, kg(order.weight), status]
+}
+
+// What's picked in a week and isn't ordered.
+fn spare_rows(farm: Farm, picked: [Harvest], due: [Delivery]) -> Rows {
+  var spare = Map<CropId, Int>()
+  for harvest in picked { spare.get_or_insert(harvest.batch.crop, 0) += harvest.grams }
+  for delivery in due {
+    spare.get_or_insert(delivery.order.crop, 0) -= delivery.covered
+  }
+
+  spare.filter_map((crop, grams) => if grams > 0 {
+    [farm.crops[crop].name, kg(grams)]
+  } else {
+    none
+  })
+}

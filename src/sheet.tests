@@ -1,0 +1,106 @@
+import ./farm_file
+import ./helpers { recipes, week }
+
+fn sheets_for(rows: Str, max_weeks: Int? = none) -> Text {
+  farm = farm_file.parse(recipes + rows)
+  wanted = demand.starting_in(farm, week("2026-W52"))
+  render(farm, wanted, plan.make(farm, wanted.today, wanted.orders), max_weeks)
+}
+
+const busy_farm = """
+  [stock]
+  oyster spawn | 1 bag | expires 2027-03-01
+  oyster spawn | 2 bags | expires 2026-12-21
+  sawdust      | 2 bags
+  [growing]
+  oyster | 3 blocks | 2026-12-07
+  [orders]
+  Anna | oyster | 2 kg | 2026-W51 to 2026-W53
+  Bo   | oyster | 6 kg | 2027-W02
+  Bo   | oyster | 6 kg | 2027-W04
+  """
+
+test "the sheets run through week 53 to the last flush" {
+  expect sheets_for(busy_farm) == """
+    Buying plan from 2026-W52, Monday 2026-12-21
+
+    SHORT: 2 of 4 orders, by 2.5 kg in all
+      2026-W52  Anna  oyster  2 kg short of 2 kg    too late to grow before 2027-01-13
+      2027-W02  Bo    oyster  0.5 kg short of 6 kg  can't get enough oyster spawn in time
+    Notes
+      Orders for weeks before 2026-12-21 are left out (line 19).
+      Unused at expiry on 2026-12-21: 2 bags of oyster spawn (line 14).
+
+    === 2026-W52, Monday 2026-12-21 ===
+    Buy
+      1 bag  oyster spawn (1 kg)  from Spore Co  arrives 2026-12-31, for 2027-01-04
+    Inoculate
+      oyster          4 blocks  first flush 2027-01-13
+        oyster spawn  1 kg      1 bag from stock (line 13)
+        sawdust       8 kg      1 bag from stock (line 15)
+    Deliver
+      Anna  oyster  2 kg  SHORT by 2 kg, send 0 kg
+
+    === 2026-W53, Monday 2026-12-28 ===
+    Pick
+      Wed 2026-12-30  oyster  3 kg  flush 1 of 3 blocks from 2026-12-07
+    Deliver
+      Anna  oyster  2 kg  covered
+    Spare
+      oyster  1 kg
+
+    === 2027-W01, Monday 2027-01-04 ===
+    Inoculate
+      oyster          4 blocks  first flush 2027-01-27
+        oyster spawn  1 kg      1 bag bought 2026-12-21
+        sawdust       8 kg      1 bag from stock (line 15)
+
+    === 2027-W02, Monday 2027-01-11 ===
+    Pick
+      Wed 2027-01-13  oyster  1.5 kg  flush 2 of 3 blocks from 2026-12-07
+      Wed 2027-01-13  oyster  4 kg    flush 1 of 4 blocks from 2026-12-21
+    Deliver
+      Bo  oyster  6 kg  SHORT by 0.5 kg, send 5.5 kg
+
+    === 2027-W03, Monday 2027-01-18 ===
+    Nothing to do.
+
+    === 2027-W04, Monday 2027-01-25 ===
+    Pick
+      Wed 2027-01-27  oyster  2 kg  flush 2 of 4 blocks from 2026-12-21
+      Wed 2027-01-27  oyster  4 kg  flush 1 of 4 blocks from 2027-01-04
+    Deliver
+      Bo  oyster  6 kg  covered
+
+    === 2027-W05, Monday 2027-02-01 ===
+    Nothing to do.
+
+    === 2027-W06, Monday 2027-02-08 ===
+    Pick
+      Wed 2027-02-10  oyster  2 kg  flush 2 of 4 blocks from 2027-01-04
+    Spare
+      oyster  2 kg
+
+    """
+}
+
+test "a single sheet still lists the later weeks' short orders" {
+  text = sheets_for(busy_farm, 1)
+  expect text.contains("2027-W02  Bo") and not text.contains("=== 2026-W53")
+}
+
+test "two crops' bags of one supply are bought together" {
+  text = sheets_for("[orders]\nAnna | oyster | 6 kg | 2027-W04\nAnna | shiitake | 1 kg | 2027-W11")
+  expect text.contains("Every order is covered (2 orders).")
+  expect text.contains("3 bags  sawdust (10 kg)  from The Mill  arrives 2027-01-04, for 2027-01-04")
+}
+
+test "a farm with nothing to do has one sheet" {
+  expect sheets_for("[growing]\noyster | 3 blocks | 2020-01-06").ends_with(
+    "There are no orders to plan for.\n\n=== 2026-W52, Monday 2026-12-21 ===\nNothing to do.\n"
+  )
+}
+
+test "a name can't send commands to the terminal" {
+  expect not sheets_for("[orders]\nA\u{1b}[2J | oyster | 1 kg | 2026-W52").contains("\u{1b}")
+}
