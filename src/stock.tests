@@ -1,4 +1,3 @@
-import time
 import ./farm { CropId }
 import ./farm_file
 import ./helpers { day, recipes }

@@ -1,0 +1,66 @@
+// These tests run the real main on a simulated machine.
+import server/scenarios { CommandResult, run_command }
+import ./helpers { date, recipes, week }
+import ./iso_weeks
+
+const sample: [u8] = embed "../sample-farm.txt"
+
+fn with_tool(scene: fn()) {
+  bad = recipes + "[orders]\nAnna | oyster | 1 kg | 2027-W53"
+  scenarios.run(main, autostart: false, files: [("farm", sample), ("bad", bad.bytes)], scene)
+}
+
+test "the plan starts on the coming Monday, which may be today" {
+  expect week_of_coming_monday(date("2026-12-22")) == week("2026-W53")
+  expect week_of_coming_monday(date("2026-12-28")) == week("2026-W53")
+  expect week_of_coming_monday(date(each("2026-12-29", "2027-01-03"))) == week("2027-W01")
+  expect week_of_coming_monday(date("2025-12-29")) == week("2026-W01")
+}
+
+test "a plan with short orders is still a plan" with scenarios {
+  with_tool(() => {
+    result = run_command("farm --from 2026-W51 --weeks 3")
+    expect result.exit_code == 0 and result.stdout.contains("SHORT: ")
+    expect result.stdout.lines().filter(line => line.starts_with("===")) == [
+      "=== 2026-W51, Monday 2026-12-14 ===",
+      "=== 2026-W52, Monday 2026-12-21 ===",
+      "=== 2026-W53, Monday 2026-12-28 ===",
+    ]
+  })
+}
+
+test "each failure has its message and exit code" with scenarios {
+  no_week = "there's no 2027-W53, since 2027 has only 52 weeks\n"
+  with_tool(() => {
+    expect run_command("bad --from 2027-W01")
+      == CommandResult { exit_code: 1, stderr: "mushplan: line 13: {no_week}" }
+    expect run_command("farm --from 2027-W53")
+      == CommandResult { exit_code: 2, stderr: "mushplan: {no_week}" }
+    expect run_command("missing")
+      == CommandResult { exit_code: 2, stderr: "mushplan: \"missing\": no such file or folder\n" }
+    expect run_command("farm --weeks 0").exit_code == 2
+    expect run_command("farm --from soon").stderr.contains("must be a week")
+  })
+}
+
+test "wrong dates from Python give no plan at all" with scenarios {
+  with_tool(() => {
+    iso_weeks.IsoWeeks.mondays.answer_next([date("2025-12-29"), date("2026-01-12")])
+    expect run_command("farm --from 2026-W51") == CommandResult {
+      exit_code: 3,
+      stderr: "mushplan: Python's dates are wrong, so there's no plan: "
+        + "2026-W02 doesn't begin seven days after the week before it\n",
+    }
+  })
+}
+
+// Changes one byte of the sample, or cuts it off there.
+test "a damaged file is planned or refused, and never crashes" (position: u16, byte: u8?) {
+  var bytes = copy sample
+  index = Int(position) % bytes.size
+  if byte is some(new) { bytes[index] = new } else { bytes.truncate(index) }
+  farm = farm_file.parse(bytes.utf8_lossy()) catch _ { return }
+  wanted = demand.starting_in(farm, week("2026-W51")) catch Mistake(_) { return }
+  text = sheet.render(farm, wanted, plan.make(farm, wanted.today, wanted.orders), 9)
+  expect text.starts_with("Buying plan from 2026-W51")
+}
