@@ -2,7 +2,7 @@
 import ./calendar { Day, WeekNumber }
 import ./weights { Weight }
 
-// These limits are far beyond any farm's. They keep the plan's arithmetic within an Int.
+// These limits are far beyond any farm's. A larger number is a slip of the keyboard.
 pub type Days = Int where 0 <= it <= 3650
 pub type Count = Int where 0 <= it <= 1_000_000
 

@@ -188,3 +188,53 @@ test "nothing is bought while a good bag is left on the shelf" (seed: Int) {
     }
   }
 }
+
+// Updates the file as the grower would, once she has followed this Monday's sheet.
+fn after_first_monday(take farm: Farm, plan: Plan) -> Farm {
+  for batch in plan.batches.filter(each => each.day == today) {
+    farm.growing.push(Growing { line: 0, batch })
+  }
+
+  for allotment in plan.allotments {
+    edit supply = farm.supplies[allotment.supply]
+    for source in allotment.sources {
+      if source.batch.day == today {
+        for draw in source.draws { supply.lots[draw.lot].bags -= draw.bags }
+      } else if source.purchase is some(purchase) and purchase.day == today {
+        supply.lots.push(Lot { line: 0, bags: purchase.bags, arrives: today + supply.lead_days })
+      }
+    }
+  }
+
+  farm
+}
+
+// Is one of today's batches larger than the week of its first flush needs?
+fn starts_early_for_a_later_flush(farm: Farm, orders: [Order], plan: Plan) -> Bool {
+  for index, batch in plan.batches {
+    if batch.day != today { continue }
+    monday = today + farm.crops[batch.crop].flushes[0].days / 7 * 7
+    due = orders.filter(order => order.crop == batch.crop and order.monday == monday)
+    var smaller = copy plan.batches
+    smaller[index].blocks -= 1
+    if model_yield(farm, smaller, batch.crop, monday) >= due.sum(order => order.weight) {
+      return true
+    }
+  }
+
+  false
+}
+
+test "next Monday's plan keeps this one's promises, if the sheet was followed" (seed: Int) {
+  var rng = random.new(seed)
+  farm = random_farm(edit rng, 30)
+  orders = random_orders(edit rng, farm)
+  plan = make(farm, today, orders)
+
+  // Such a batch can shrink others, and then scarce stock is shared differently. See NOTES.md.
+  if starts_early_for_a_later_flush(farm, orders, plan) { return }
+  later = plan.deliveries.filter(each => each.order.monday > today)
+  next = make(after_first_monday(farm, plan), today + 7, later.map(each => each.order))
+  expect next.deliveries == later
+  expect next.batches == plan.batches.filter(batch => batch.day > today)
+}
