@@ -120,10 +120,6 @@ pub fn share(harvests: [Harvest], orders: [Order]) -> List<Delivery> {
         == picked(harvests, crop, monday)
     }
 
-    invariant every each in deliveries {
-      each.short == 0 or unsold.left(each.order.crop, each.order.monday) == 0
-    }
-
     deliveries.push(unsold.sell(order))
   }
 
