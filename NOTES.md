@@ -22,8 +22,8 @@
 ## Other rules
 - A crop has at most one new batch on a Monday, and the batch may serve several orders.
 - If an order can only be partly covered, that part is still grown.
-- If there are no bags for an order's first-flush batch, the plan starts blocks earlier and counts on
-  a later flush. Their earlier flushes may then be spare.
+- If there are no bags for an order's first-flush batch, the plan starts blocks earlier and counts
+  on a later flush. Their earlier flushes may then be spare.
 - Each run shares scarce stock afresh. If the sheet was followed, next Monday's batches and
   deliveries are the same, except after such an early start. Then a bag can pass to an order that's
   ahead, and on rare occasions a later order that was covered is marked short.

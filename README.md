@@ -93,6 +93,7 @@ days after the one before, across New Year's too, and to be the Monday of the we
 for. No year may lose its last week. If that fails, or the schedule has a batch that there are no
 bags for, no plan is printed.
 
-**Only tested:** the choice of batches, so that nothing is needlessly short or needlessly bought,
-and who gets scarce stock. Those are compared with slow models on random farms. Reading the file,
-turning its orders into weekly ones and laying out the sheets are tested by examples.
+**Only tested:** which batches are started and who gets scarce stock, that no block could be added
+for a short order, and that nothing is bought while a good bag stays on the shelf. Those are tried
+on random farms, against slow models. Reading the file, turning its orders into weekly ones and
+laying out the sheets are tested by examples.
