@@ -14,6 +14,8 @@ pub data Demand {
   past_lines: List<Int>,  // These rows of [orders] have weeks before today, which are left out.
 }
 
+const last_date = 2_932_896  // This is 9999-12-31.
+
 pub type OffCalendar = no_such_week(WeekNumber) | past_year_9999
 
 pub OffCalendar is Shown {
@@ -32,6 +34,15 @@ pub fn starting_in(farm: Farm, first_week: WeekNumber) -> Demand {
   // Such a batch would need bags that the plan hasn't set aside.
   if farm.growing.first_where(growing => growing.batch.day >= today + 7) is some(late) {
     fail Mistake { line: late.line, message: "a growing batch can't start after {first_week}" }
+  }
+
+  // The calendar's last week ends in the year 10000, on days that can't be printed.
+  for growing in farm.growing {
+    if farm.crops[growing.batch.crop].flushes.any(
+      flush => growing.batch.day + flush.days > last_date
+    ) {
+      fail OffCalendar.past_year_9999
+    }
   }
 
   var orders = List<Order>(), past_lines = List<Int>()

@@ -47,3 +47,9 @@ test "a growing batch may have started in the first week, but no later" {
 }
 
 expect demand_for("", "9999-W01") fails :past_year_9999
+
+test "a flush may come on the last day of 9999, but no later" {
+  slow = recipes.replace("70 days", "364 days") + "[growing]\nshiitake | 1 block | "
+  expect starting_in(farm_file.parse(slow + "9999-01-01"), week("9998-W53")).orders.is_empty()
+  expect starting_in(farm_file.parse(slow + "9999-01-02"), week("9998-W53")) fails :past_year_9999
+}
