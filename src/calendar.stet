@@ -58,12 +58,44 @@ pub WrongDates is Shown {
 // Every week of some years, in order.
 pub type Calendar { pub readonly weeks: List<Week> }
   claim every i in 1..@weeks.size { @weeks[i].monday == @weeks[i - 1].monday + 7 }
+  claim every j in 0..@weeks.size {
+    every i in 0..j { @weeks[i].number < @weeks[j].number }
+  }
+  claim every week in @weeks { is_named_right(week) }
+
+// Stet's own dates agree with Python's about which week this Monday is in.
+spec fn is_named_right(week: Week) -> Bool {
+  time.DayNumber.of(week.monday) is some(day)
+    and time.Date.from_day_number(day).iso_week() == (Int(week.number.year), Int(week.number.week))
+}
+
+// A later week has both a later number and a later Monday.
+pub proof fn numbers_follow_mondays(calendar: Calendar) {
+  claim every a in calendar.weeks {
+    every b in calendar.weeks {
+      (a.number < b.number) == (a.monday < b.monday)
+        and (a.number == b.number) == (a.monday == b.monday)
+    }
+  }
+
+  evenly_spaced(calendar)
+}
+
+proof fn evenly_spaced(calendar: Calendar) {
+  claim every i, week in calendar.weeks { week.monday == calendar.weeks[0].monday + 7 * i }
+}
 
 pub fn Calendar.load(first: Year, last: Year) -> Calendar {
   var calendar = Calendar { weeks: [] }
   for year in first..=last {
+    invariant every week in calendar.weeks { week.number.year < year }
+
     mondays = IsoWeeks.mondays(year)
     for index, date in mondays {
+      invariant every week in calendar.weeks {
+        week.number.year < year or (week.number.year == year and week.number.week <= index)
+      }
+
       week = WeekOfYear.of(index + 1) else fail WrongDates.wrong_year_end(year)
       calendar.add(WeekNumber { year, week }, date)
     }
@@ -79,6 +111,8 @@ pub fn Calendar.load(first: Year, last: Year) -> Calendar {
 }
 
 fn Calendar.add(edit self, number: WeekNumber, date: time.Date) {
+  proved require every week in @weeks { week.number < number }
+
   day = date.day_number()
   if @weeks.last() is some(previous) and day != previous.monday + 7 {
     fail WrongDates.not_seven_days_apart(number)
@@ -92,6 +126,11 @@ fn Calendar.add(edit self, number: WeekNumber, date: time.Date) {
 
 // Returns none for week 53 of a year that has 52, and for a year that wasn't loaded.
 pub fn Calendar.monday(self, number: WeekNumber) -> Monday? {
+  claim if result is some(monday) { @weeks.has(Week { number, monday }) }
+  claim if result is none {
+    every week in @weeks { week.number != number }
+  }
+
   week = try @weeks.get(@weeks.partition_point(each => each.number < number))
   if week.number == number { week.monday } else { none }
 }
@@ -101,7 +140,10 @@ pub fn Calendar.weeks_holding(self, first: Day, last: Day) -> [Week] {
   require first <= last
   require not @weeks.is_empty() and first >= @weeks[0].monday
   require last < @weeks[@weeks.size - 1].monday + 7
+  claim every i, week in result { week.monday <= first + 7 * i < week.monday + 7 }
+  claim result.last() is some(week) and week.monday <= last < week.monday + 7
 
+  proof evenly_spaced(self)
   start = @weeks[0].monday
   @weeks[(first - start) / 7..(last - start) / 7 + 1]
 }

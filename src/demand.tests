@@ -28,6 +28,14 @@ test "orders are sorted by week and then by row, and past weeks are left out" {
   expect demand.past_lines == [14, 15]
 }
 
+test "an order that ends in the first week is kept, and one that ended the week before isn't" {
+  (weeks, count, past_lines) =
+    each(("2027-W01", 1, List<Int>()), ("2026-W52 to 2027-W01", 1, [13]), ("2026-W53", 0, [13]))
+  demand = demand_for("[orders]\nAnna | oyster | 1 kg | {weeks}", "2027-W01")
+  expect demand.orders.map(order => order.monday) == List.filled(count, demand.today)
+  expect demand.past_lines == past_lines
+}
+
 test "week 53 of a short year is refused, and isn't taken for the next week 1" {
   weeks = each("2027-W53", "2027-W50 to 2027-W53", "2027-W53 to 2028-W02")
   expect demand_for("[orders]\nAnna | oyster | 1 kg | {weeks}", "2027-W01") fails Mistake {
