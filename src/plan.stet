@@ -35,8 +35,24 @@ pub fn make(farm: Farm, today: Monday, orders: [Order]) -> Plan {
     promised(result.deliveries, crop, monday) <= picked(result.harvests, crop, monday)
   }
 
-  // No batch starts in the past, and every supply follows the stock rules for all of them.
-  claim every batch in result.batches { batch.day >= today }
+  // An order is short only if all that's picked of its crop in its week is promised.
+  claim every each in result.deliveries {
+    if each.short > 0 {
+      promised(result.deliveries, each.order.crop, each.order.monday)
+        == picked(result.harvests, each.order.crop, each.order.monday)
+    }
+  }
+
+  // A new batch has some blocks, and starts on a Monday that isn't past. No crop has two on one.
+  claim every batch in result.batches {
+    batch.blocks > 0 and batch.day >= today and (batch.day - today) % 7 == 0
+  }
+
+  claim every batch in result.batches {
+    result.batches.count(other => other.crop == batch.crop and other.day == batch.day) == 1
+  }
+
+  // Every supply follows the stock rules for all of them.
   claim result.allotments.size == farm.supplies.size
   claim every index, each in result.allotments {
     Int(each.supply) == index

@@ -8,7 +8,12 @@ import ./weights { Grams }
 
 // The blocks to inoculate. A crop has at most one batch on a Monday, which its orders share.
 pub type Schedule { pub readonly today: Monday, blocks: Map<(Monday, CropId), Blocks> }
-  claim every key, _ in @blocks { key.0 >= @today }
+  claim every key, blocks in @blocks { key.0 >= @today and blocks > 0 }
+
+// The batches go by day and then by crop, and no two have both the same.
+spec fn is_in_order(batches: [Batch]) -> Bool {
+  batches.strictly_sorted((a, b) => a.day < b.day or (a.day == b.day and Int(a.crop) < Int(b.crop)))
+}
 
 // Why no more can be grown for an order.
 pub type Obstacle = too_late | lacks(List<SupplyId>)
@@ -108,7 +113,14 @@ pub fn Schedule.obstacle(self, farm: Farm, order: Order) -> Obstacle {
 
 // Returns the batches by date, and then in the order of the file's crops.
 pub fn Schedule.batches(self) -> List<Batch> {
-  claim every batch in result { batch.day >= @today }
+  claim every batch in result {
+    batch.blocks > 0 and batch.day >= @today and (batch.day - @today) % 7 == 0
+  }
+
+  claim is_in_order(result)
+  claim every batch in result {
+    result.count(other => other.crop == batch.crop and other.day == batch.day) == 1
+  }
 
   var batches = @blocks.map((key, blocks) => Batch { crop: key.1, blocks, day: key.0 })
   batches.sort_by(batch => (batch.day, batch.crop))

@@ -33,9 +33,11 @@ spec fn draws_good_bags(lots: [Lot], draws: [Draw], day: Int) -> Bool {
   }
 }
 
+// Some bags are ordered on the last Monday that will get them there, and that isn't past.
 spec fn buys_in_time(supply: Supply, source: Source, today: Int) -> Bool {
   if source.purchase is some(purchase) {
-    today <= purchase.day and purchase.day + supply.lead_days <= source.batch.day
+    arrival = purchase.day + supply.lead_days
+    purchase.bags > 0 and today <= purchase.day and arrival <= source.batch.day < arrival + 7
   } else {
     true
   }
