@@ -72,6 +72,10 @@ pub fn make(farm: Farm, today: Monday, orders: [Order]) -> Plan {
 }
 
 fn allot_all(farm: Farm, today: Monday, batches: [Batch]) -> List<Allotment> {
+  proved require every id: SupplyId {
+    if Int(id) < farm.supplies.size { stock.can_allot(farm, id, today, batches) }
+  }
+
   claim result.size == farm.supplies.size
   claim every index, each in result {
     Int(each.supply) == index and stock.is_sound(farm, each.supply, today, batches, each.sources)
@@ -79,8 +83,9 @@ fn allot_all(farm: Farm, today: Monday, batches: [Batch]) -> List<Allotment> {
 
   var allotments = List<Allotment>()
   for supply: SupplyId, _ in farm.supplies {
-    sources = stock.allot(farm, supply, today, batches)
-      else panic("the schedule only holds blocks that there are bags for")
+    found = stock.allot(farm, supply, today, batches)
+    prove found is not none  // So the panic below is out of reach.
+    sources = found else panic("the schedule only holds blocks that there are bags for")
     allotments.push(Allotment { supply, sources })
   }
 

@@ -1,4 +1,6 @@
 // Chooses the new batches, by working backward from each order that the harvests don't cover.
+part proofs/schedule
+
 import ./calendar { Monday }
 import ./demand { Order }
 import ./farm { Batch, Blocks, Crop, CropId, Farm, Flush, SupplyId }
@@ -10,25 +12,37 @@ import ./weights { Grams }
 pub type Schedule { pub readonly today: Monday, blocks: Map<(Monday, CropId), Blocks> }
   claim every key, blocks in @blocks { key.0 >= @today and blocks > 0 }
 
+spec fn comes_before(a: Batch, b: Batch) -> Bool {
+  a.day < b.day or (a.day == b.day and Int(a.crop) < Int(b.crop))
+}
+
 // The batches go by day and then by crop, and no two have both the same.
 spec fn is_in_order(batches: [Batch]) -> Bool {
-  batches.strictly_sorted((a, b) => a.day < b.day or (a.day == b.day and Int(a.crop) < Int(b.crop)))
+  batches.strictly_sorted((a, b) => comes_before(a, b))
 }
+
+// Every supply has the bags for all of the schedule's batches.
+pub spec fn Schedule.has_all_bags(self, farm: Farm) -> Bool { is_fully_supplied(farm, self, none) }
 
 // Why no more can be grown for an order.
 pub type Obstacle = too_late | lacks(List<SupplyId>)
 
 // Serves the orders in turn, so an order only gets scarce stock that those before it don't need.
 pub fn for_orders(farm: Farm, today: Monday, expected: [Harvest], orders: [Order]) -> Schedule {
-  claim result.today == today
+  claim result.today == today and result.has_all_bags(farm)
 
   var schedule = Schedule { today, blocks: Map() }, unsold = Unsold.new()
   unsold.add(expected)
+  proof nothing_needs_no_bags(farm, schedule)
   for order in orders {
+    invariant schedule.today == today and schedule.has_all_bags(farm)
+
     crop = farm.crops[order.crop]
 
     // A later flush needs an earlier start, which helps if stock is about to expire.
     for flush in crop.flushes {
+      invariant schedule.today == today and schedule.has_all_bags(farm)
+
       shortfall = order.weight - unsold.left(order.crop, order.monday)
       monday = start_for(order, flush)
       if shortfall <= 0 or monday < today { break }
@@ -60,11 +74,15 @@ fn Schedule.add_up_to(
   wanted: Blocks,
 ) -> Blocks {
   require monday >= @today
-  claim @today == old @today
+  proved require @has_all_bags(farm)
+  claim @today == old @today and @has_all_bags(farm)
 
   // This is a binary search, which first tries them all since that usually works.
   var possible = 0, too_many = wanted + 1, blocks = wanted
   while possible + 1 < too_many {
+    invariant possible == 0
+      or is_fully_supplied(farm, self, Batch { crop, blocks: possible, day: monday })
+
     if @lacking(farm, Batch { crop, blocks, day: monday }).is_empty() {
       possible = blocks
     } else {
@@ -74,25 +92,71 @@ fn Schedule.add_up_to(
     blocks = (possible + too_many) / 2
   }
 
-  if possible > 0 { @blocks.get_or_insert((monday, crop), 0) += possible }
+  if possible > 0 {
+    spec before = self
+    @blocks.get_or_insert((monday, crop), 0) += possible
+    proof adding_keeps_supplied(farm, before, Batch { crop, blocks: possible, day: monday }, self)
+  }
+
   possible
 }
 
 // Returns the supplies that would run out if these blocks were added.
 fn Schedule.lacking(self, farm: Farm, extra: Batch) -> List<SupplyId> {
+  proved require extra.day >= @today and (extra.day - @today) % 7 == 0
+  claim if result.is_empty() and @has_all_bags(farm) { is_fully_supplied(farm, self, extra) }
+
   crop = farm.crops[extra.crop]
-  [crop.spawn.supply, crop.substrate.supply].filter(id => not @has_bags(farm, id, extra))
+  prove every id: SupplyId {
+    if id != crop.spawn.supply
+        and id != crop.substrate.supply
+        and is_supplied(farm, id, self, none) {
+      is_supplied(farm, id, self, extra)
+    }
+  } by {
+    other_stock_is_untouched(farm, id, self, extra)
+  }
+
+  var lacks = List<SupplyId>()
+  for id in [crop.spawn.supply, crop.substrate.supply] {
+    if not @has_bags(farm, id, extra) { lacks.push(id) }
+  }
+
+  lacks
 }
 
 // Only the batches that start before a purchase could arrive depend on stock. It's allotted to them
 // afresh each time, since the best lot for one batch depends on the others.
 fn Schedule.has_bags(self, farm: Farm, id: SupplyId, extra: Batch) -> Bool {
+  proved require extra.day >= @today and (extra.day - @today) % 7 == 0
+  claim Int(id) < farm.supplies.size
+  claim if result and is_supplied(farm, id, self, none) { is_supplied(farm, id, self, extra) }
+
   supply = farm.supplies[id]
-  if stock.buying_day(supply, @today, extra.day) is not none { return true }
+  if stock.buying_day(supply, @today, extra.day) is not none {
+    proof other_stock_is_untouched(farm, id, self, extra)
+    return true
+  }
 
   var early = List<Batch>(), monday = @today
   while stock.buying_day(supply, @today, monday) is none {
+    invariant monday >= @today and is_in_order(early)
+    invariant every batch: Batch {
+      early.has(batch)
+        == (is_planned(@blocks, extra, batch)
+          and Int(batch.crop) < farm.crops.size
+          and batch.day < monday)
+    }
+
     for crop: CropId, _ in farm.crops {
+      invariant is_in_order(early)
+      invariant every batch: Batch {
+        early.has(batch)
+          == (is_planned(@blocks, extra, batch)
+            and Int(batch.crop) < farm.crops.size
+            and (batch.day < monday or (batch.day == monday and Int(batch.crop) < Int(crop))))
+      }
+
       var blocks = @blocks.get((monday, crop)) else 0
       if (monday, crop) == (extra.day, extra.crop) { blocks += extra.blocks }
       if blocks > 0 { early.push(Batch { crop, blocks, day: monday }) }
@@ -101,6 +165,7 @@ fn Schedule.has_bags(self, farm: Farm, id: SupplyId, extra: Batch) -> Bool {
     monday += 7
   }
 
+  proof one_list_decides(farm, id, self, extra, early)
   stock.allot(farm, id, @today, early) is not none
 }
 
@@ -118,6 +183,7 @@ pub fn Schedule.batches(self) -> List<Batch> {
   }
 
   claim is_in_order(result)
+  claim every batch: Batch { result.has(batch) == is_planned(@blocks, none, batch) }
   claim every batch in result {
     result.count(other => other.crop == batch.crop and other.day == batch.day) == 1
   }

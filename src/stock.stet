@@ -1,4 +1,6 @@
 // Finds the bags of one supply for each batch: from stock if it can, and otherwise by buying them.
+part proofs/stock
+
 import ./calendar { Day, Monday, monday_of }
 import ./farm { Batch, Crop, Farm, Lot, Supply, SupplyId }
 import ./weights { Grams }
@@ -95,8 +97,11 @@ fn grams_per_block(crop: Crop, id: SupplyId) -> Grams {
 
 // Returns the lots' positions, with the first to expire first.
 fn by_expiry(lots: [Lot]) -> List<Size> {
+  claim never panics
+  claim terminates
+
   var positions: List<Size> = List.filled_by(lots.size, index => index)
-  positions.sort_by_int(index => lots[index].expires else Int.max_value())
+  positions.sort_by_int(index => lots.get(index)?.expires else Int.max_value())
   positions
 }
 
@@ -114,10 +119,20 @@ fn draw_bags(
   claim every lot in 0..lots.size { left[lot] + drawn(result, lot) == (old left)[lot] }
   claim result.sum(draw => draw.bags) <= wanted
   claim draws_good_bags(lots, result, day)
+  spec start = Shelf { left: old left, missing: wanted }
+  claim after_draws(lots, order, start, day)
+    == Shelf { left, missing: wanted - result.sum(draw => draw.bags) }
 
   var draws = List<Draw>(), missing = wanted
-  for lot in order {
-    if missing == 0 { break }
+  for at, lot in order {
+    invariant after_draws(lots, order[..at], start, day) == Shelf { left, missing }
+    invariant missing >= 0 and missing == wanted - draws.sum(draw => draw.bags)
+
+    if missing == 0 {
+      proof no_more_is_drawn(lots, order, start, day, at)
+      break
+    }
+
     bags = min(left[lot], missing)
     if bags == 0 or not is_usable(lots[lot], day) { continue }
     left[lot] -= bags
@@ -135,13 +150,15 @@ fn draw_bags(
 // a delivery, and using what expires first makes it last as long as any other choice would.
 pub fn allot(farm: Farm, id: SupplyId, today: Monday, batches: [Batch]) -> List<Source>? {
   claim if result is some(sources) { is_sound(farm, id, today, batches, sources) }
+  claim (result is not none) == can_allot(farm, id, today, batches)
 
   supply = farm.supplies[id]
   order = by_expiry(supply.lots)
   var left: List<Bags> = supply.lots.map(lot => lot.bags)
   var sources = List<Source>()
-  for batch in batches {
+  for at, batch in batches {
     invariant left.size == supply.lots.size
+    invariant left_after(farm, id, today, order, batches[..at]) is some(bags) and bags == left
     invariant every index, lot in supply.lots {
       left[index] + sources.sum(source => drawn(source.draws, index)) == lot.bags
     }
@@ -164,6 +181,7 @@ pub fn allot(farm: Farm, id: SupplyId, today: Monday, batches: [Batch]) -> List<
     missing = wanted - draws.sum(draw => draw.bags)
     var purchase: Purchase? = none
     if missing > 0 {
+      proof a_lack_is_final(farm, id, today, order, batches, at + 1)
       purchase = Purchase { day: try buying_day(supply, today, batch.day), bags: missing }
     }
 
