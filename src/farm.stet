@@ -39,6 +39,12 @@ pub data Ingredient { supply: SupplyId, per_block: Weight }
 pub data Flush { days: Days, per_block: Weight }
 pub type Flushes = List<Flush> where it.size > 0
 
+// The crop is one of the farm's, and so are both its supplies.
+pub spec fn Farm.has_recipe(self, id: CropId) -> Bool {
+  crop = @crops.get(Int(id)) else return false
+  Int(crop.spawn.supply) < @supplies.size and Int(crop.substrate.supply) < @supplies.size
+}
+
 // Blocks of one crop that are inoculated on one day.
 pub data Batch { crop: CropId, blocks: Blocks, day: Day }
 pub type Blocks = Int where it >= 0

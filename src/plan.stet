@@ -17,6 +17,21 @@ pub data Plan {
 pub data Allotment { supply: SupplyId, sources: List<Source> }
 pub data Shortage { delivery: Delivery, obstacle: Obstacle }
 
+// The batch has been given some of this supply.
+pub spec fn Plan.has_source(self, batch: Batch, id: SupplyId) -> Bool {
+  any allotment in @allotments {
+    allotment.supply == id and any source in allotment.sources { source.batch == batch }
+  }
+}
+
+pub spec fn Plan.has_all_sources(self, farm: Farm) -> Bool {
+  every batch in @batches {
+    farm.crops.get(Int(batch.crop)) is some(crop)
+      and @has_source(batch, crop.spawn.supply)
+      and @has_source(batch, crop.substrate.supply)
+  }
+}
+
 pub fn make(farm: Farm, today: Monday, orders: [Order]) -> Plan {
   // Every gram of every order is covered or short, and every short order is listed as such.
   claim result.deliveries.map(delivery => delivery.order) == orders
@@ -59,6 +74,9 @@ pub fn make(farm: Farm, today: Monday, orders: [Order]) -> Plan {
       and stock.is_sound(farm, each.supply, today, result.batches, each.sources)
   }
 
+  // Each one gets both its spawn and its substrate.
+  claim result.has_all_sources(farm)
+
   expected = harvests.of_batches(farm, farm.growing.map(each => each.batch))
   chosen = schedule.for_orders(farm, today, expected, orders)
   batches = chosen.batches()
@@ -68,7 +86,30 @@ pub fn make(farm: Farm, today: Monday, orders: [Order]) -> Plan {
     .filter(each => each.short > 0)
     .map(delivery => Shortage { delivery, obstacle: chosen.obstacle(farm, delivery.order) })
   allotments = allot_all(farm, today, batches)
-  Plan { batches, allotments, harvests: all_harvests, deliveries, shortages }
+  plan = Plan { batches, allotments, harvests: all_harvests, deliveries, shortages }
+  proof sound_plan_has_sources(farm, today, plan)
+  plan
+}
+
+proof fn sound_plan_has_sources(farm: Farm, today: Int, plan: Plan) {
+  require every batch in plan.batches { farm.has_recipe(batch.crop) }
+  require plan.allotments.size == farm.supplies.size
+  require every index, each in plan.allotments {
+    Int(each.supply) == index
+      and stock.is_sound(farm, each.supply, today, plan.batches, each.sources)
+  }
+
+  claim plan.has_all_sources(farm)
+
+  prove every batch in plan.batches {
+    crop = farm.crops[batch.crop]
+    plan.has_source(batch, crop.spawn.supply) and plan.has_source(batch, crop.substrate.supply)
+  } by {
+    spawn = plan.allotments[Int(farm.crops[batch.crop].spawn.supply)]
+    substrate = plan.allotments[Int(farm.crops[batch.crop].substrate.supply)]
+    stock.finds_a_source(farm, spawn.supply, today, plan.batches, spawn.sources, batch)
+    stock.finds_a_source(farm, substrate.supply, today, plan.batches, substrate.sources, batch)
+  }
 }
 
 fn allot_all(farm: Farm, today: Monday, batches: [Batch]) -> List<Allotment> {
@@ -83,11 +124,17 @@ fn allot_all(farm: Farm, today: Monday, batches: [Batch]) -> List<Allotment> {
 
   var allotments = List<Allotment>()
   for supply: SupplyId, _ in farm.supplies {
-    found = stock.allot(farm, supply, today, batches)
-    prove found is not none  // So the panic below is out of reach.
-    sources = found else panic("the schedule only holds blocks that there are bags for")
+    sources = stock.allot(farm, supply, today, batches)
+      else out_of_reach("the schedule only holds blocks that there are bags for")
     allotments.push(Allotment { supply, sources })
   }
 
   allotments
+}
+
+// A panic that each caller has to prove that it never gets to.
+pub fn out_of_reach(why: Str) -> never {
+  proved require false
+
+  panic("{why}")
 }

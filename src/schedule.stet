@@ -21,8 +21,10 @@ spec fn is_in_order(batches: [Batch]) -> Bool {
   batches.strictly_sorted((a, b) => comes_before(a, b))
 }
 
-// Every supply has the bags for all of the schedule's batches.
-pub spec fn Schedule.has_all_bags(self, farm: Farm) -> Bool { is_fully_supplied(farm, self, none) }
+// Each batch has a recipe, and every supply has the bags for all of them.
+pub spec fn Schedule.has_all_bags(self, farm: Farm) -> Bool {
+  is_fully_supplied(farm, self, none) and every key, _ in @blocks { farm.has_recipe(key.1) }
+}
 
 // Why no more can be grown for an order.
 pub type Obstacle = too_late | lacks(List<SupplyId>)
@@ -80,6 +82,7 @@ fn Schedule.add_up_to(
   // This is a binary search, which first tries them all since that usually works.
   var possible = 0, too_many = wanted + 1, blocks = wanted
   while possible + 1 < too_many {
+    invariant possible == 0 or farm.has_recipe(crop)
     invariant possible == 0
       or is_fully_supplied(farm, self, Batch { crop, blocks: possible, day: monday })
 
@@ -104,6 +107,7 @@ fn Schedule.add_up_to(
 // Returns the supplies that would run out if these blocks were added.
 fn Schedule.lacking(self, farm: Farm, extra: Batch) -> List<SupplyId> {
   proved require extra.day >= @today and (extra.day - @today) % 7 == 0
+  claim farm.has_recipe(extra.crop)
   claim if result.is_empty() and @has_all_bags(farm) { is_fully_supplied(farm, self, extra) }
 
   crop = farm.crops[extra.crop]

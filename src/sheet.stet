@@ -5,7 +5,7 @@ import ./calendar { Day, Monday, Week, monday_of }
 import ./demand { Demand }
 import ./farm { Batch, CropId, Farm, Supply, SupplyId }
 import ./harvests { Delivery, Harvest }
-import ./plan { Plan, Shortage }
+import ./plan { Plan, Shortage, out_of_reach }
 import ./stock { Source }
 import ./weights { kg }
 
@@ -14,6 +14,10 @@ type Rows = List<List<Text>>
 
 // `max_weeks` limits the weekly sheets. The short orders are always listed in full.
 pub fn render(farm: Farm, demand: Demand, plan: Plan, max_weeks: Int?) -> Text {
+  // The plan is one for these orders, and has what `batch_rows` looks up.
+  proved require plan.deliveries.map(each => each.order) == demand.orders
+  proved require plan.has_all_sources(farm)
+
   weeks = demand.calendar.weeks_holding(demand.today, last_day(demand, plan))
   var text = "Buying plan from {title(weeks[0])}\n\n{summary(farm, demand, plan)}"
 
@@ -141,20 +145,43 @@ fn purchase_rows(farm: Farm, plan: Plan) -> Map<Monday, Rows> {
 type Sources = Map<(Batch, SupplyId), Source>
 
 fn sources_by_batch(plan: Plan) -> Sources {
+  claim every batch: Batch, id: SupplyId {
+    if plan.has_source(batch, id) { result.has((batch, id)) }
+  }
+
   var sources = Sources()
-  for allotment in plan.allotments {
-    for source in allotment.sources { sources[(source.batch, allotment.supply)] = source }
+  for at, allotment in plan.allotments {
+    invariant every done in plan.allotments[..at] {
+      every each in done.sources { sources.has((each.batch, done.supply)) }
+    }
+
+    for index, source in allotment.sources {
+      invariant every done in plan.allotments[..at] {
+        every each in done.sources { sources.has((each.batch, done.supply)) }
+      }
+
+      invariant every each in allotment.sources[..index] {
+        sources.has((each.batch, allotment.supply))
+      }
+
+      sources[(source.batch, allotment.supply)] = source
+    }
   }
 
   sources
 }
 
 fn batch_rows(farm: Farm, sources: Sources, batch: Batch) -> Rows {
+  proved require farm.crops.get(Int(batch.crop)) is some(recipe)
+    and sources.has((batch, recipe.spawn.supply))
+    and sources.has((batch, recipe.substrate.supply))
+
   crop = farm.crops[batch.crop]
   first_flush = date(batch.day + crop.flushes[0].days)
   var rows: Rows = [[crop.name, batch.blocks.with_noun("block"), "first flush {first_flush}"]]
   for id in [crop.spawn.supply, crop.substrate.supply] {
-    source = sources.get((batch, id)) else panic("a batch has a source for both its supplies")
+    source =
+      sources.get((batch, id)) else out_of_reach("a batch has a source for both its supplies")
     supply = farm.supplies[id]
     rows.push(["  {supply.name}", kg(source.grams), origins(supply, source)])
   }

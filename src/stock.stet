@@ -101,6 +101,9 @@ fn by_expiry(lots: [Lot]) -> List<Size> {
   claim terminates
 
   var positions: List<Size> = List.filled_by(lots.size, index => index)
+
+  // Every position is in range. `get` is for `can_allot`, which can't call a closure that may
+  // panic.
   positions.sort_by_int(index => lots.get(index)?.expires else Int.max_value())
   positions
 }

@@ -105,3 +105,19 @@ pub proof fn only_early_batches_can_lack(farm: Farm, id: SupplyId, today: Int, b
     early_ones_decide(farm, id, today, by_expiry(supply.lots), batches)
   }
 }
+
+pub proof fn finds_a_source(
+  farm: Farm,
+  id: SupplyId,
+  today: Int,
+  batches: [Batch],
+  sources: [Source],
+  batch: Batch,
+) {
+  require is_sound(farm, id, today, batches, sources), batches.has(batch)
+  require farm.crops.get(Int(batch.crop)) is some(crop)
+    and (id == crop.spawn.supply or id == crop.substrate.supply)
+  claim any source in sources { source.batch == batch }
+
+  prove sources.map(source => source.batch).has(batch)
+}
