@@ -12,7 +12,7 @@ pub data Delivery { order: Order, covered: Grams, short: Grams }
 spec fn is_in_week(day: Int, monday: Int) -> Bool { monday <= day < monday + 7 }
 
 // What one batch yields of a crop in a week, by the grower's own times and yields.
-spec fn batch_yield(farm: Farm, batch: Batch, crop: CropId, monday: Int) -> Int {
+pub spec fn batch_yield(farm: Farm, batch: Batch, crop: CropId, monday: Int) -> Int {
   recipe = farm.crops.get(Int(batch.crop)) else return 0
   recipe.flushes.sum(flush => if batch.crop == crop and is_in_week(batch.day + flush.days, monday) {
     batch.blocks * flush.per_block
@@ -39,6 +39,10 @@ pub spec fn promised(deliveries: [Delivery], crop: CropId, monday: Int) -> Int {
   } else {
     0
   })
+}
+
+pub spec fn ordered(orders: [Order], crop: CropId, monday: Int) -> Int {
+  orders.sum(each => if each.crop == crop and each.monday == monday { Int(each.weight) } else { 0 })
 }
 
 pub fn of_batch(farm: Farm, batch: Batch) -> List<Harvest> {
@@ -112,9 +116,28 @@ pub fn share(harvests: [Harvest], orders: [Order]) -> List<Delivery> {
     }
   }
 
+  // And that's only if more is ordered in its week than is picked.
+  claim every delivery in result {
+    if delivery.short > 0 {
+      picked(harvests, delivery.order.crop, delivery.order.monday)
+        < ordered(orders, delivery.order.crop, delivery.order.monday)
+    }
+  }
+
   var unsold = Unsold.new(), deliveries = List<Delivery>()
   unsold.add(harvests)
-  for order in orders {
+  for at, order in orders {
+    invariant every crop: CropId, monday: Monday {
+      promised(deliveries, crop, monday) <= ordered(orders[..at], crop, monday)
+    }
+
+    invariant every each in deliveries {
+      if each.short > 0 {
+        picked(harvests, each.order.crop, each.order.monday)
+          < ordered(orders[..at], each.order.crop, each.order.monday)
+      }
+    }
+
     invariant every crop: CropId, monday: Monday {
       promised(deliveries, crop, monday) + unsold.left(crop, monday)
         == picked(harvests, crop, monday)

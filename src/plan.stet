@@ -58,6 +58,11 @@ pub fn make(farm: Farm, today: Monday, orders: [Order]) -> Plan {
     }
   }
 
+  // An order isn't short if there's time to buy all that it needs, and to grow it.
+  claim every each in result.deliveries {
+    if schedule.has_time(farm, today, each.order.crop, each.order.monday) { each.short == 0 }
+  }
+
   // A new batch has some blocks, and starts on a Monday that isn't past. No crop has two on one.
   claim every batch in result.batches {
     batch.blocks > 0 and batch.day >= today and (batch.day - today) % 7 == 0
@@ -80,6 +85,10 @@ pub fn make(farm: Farm, today: Monday, orders: [Order]) -> Plan {
   expected = harvests.of_batches(farm, farm.growing.map(each => each.batch))
   chosen = schedule.for_orders(farm, today, expected, orders)
   batches = chosen.batches()
+  prove every crop: CropId, monday: Monday {
+    grown(farm, batches, crop, monday) == grown(farm, chosen.listed(), crop, monday)
+  }
+
   all_harvests = expected + harvests.of_batches(farm, batches)
   deliveries = harvests.share(all_harvests, orders)
   shortages = deliveries

@@ -1,10 +1,10 @@
 // Chooses the new batches, by working backward from each order that the harvests don't cover.
-part proofs/schedule
+part proofs/schedule, proofs/yields
 
 import ./calendar { Monday }
 import ./demand { Order }
 import ./farm { Batch, Blocks, Crop, CropId, Farm, Flush, SupplyId }
-import ./harvests { Harvest, Unsold }
+import ./harvests { Harvest, Unsold, batch_yield, grown, ordered, picked }
 import ./stock
 import ./weights { Grams }
 
@@ -26,6 +26,28 @@ pub spec fn Schedule.has_all_bags(self, farm: Farm) -> Bool {
   is_fully_supplied(farm, self, none) and every key, _ in @blocks { farm.has_recipe(key.1) }
 }
 
+pub spec fn Schedule.listed(self) -> [Batch] {
+  @blocks.entry_list()
+    .map(entry => Batch { crop: entry.key.1, blocks: entry.value, day: entry.key.0 })
+}
+
+// Spawn and substrate that are ordered today would both be here by the Monday whose batch has its
+// first flush in this week.
+pub spec fn has_time(farm: Farm, today: Int, id: CropId, monday: Int) -> Bool {
+  crop = farm.crops.get(Int(id)) else return false
+  start = monday - crop.flushes[0].days / 7 * 7
+  can_buy_both(farm, id, today, start)
+}
+
+spec fn can_buy_both(farm: Farm, id: CropId, today: Int, day: Int) -> Bool {
+  crop = farm.crops.get(Int(id)) else return false
+  can_buy(farm, crop.spawn.supply, today, day) and can_buy(farm, crop.substrate.supply, today, day)
+}
+
+spec fn can_buy(farm: Farm, id: SupplyId, today: Int, day: Int) -> Bool {
+  farm.supplies.get(Int(id)) is some(supply) and today + supply.lead_days <= day
+}
+
 // Why no more can be grown for an order.
 pub type Obstacle = too_late | lacks(List<SupplyId>)
 
@@ -33,16 +55,42 @@ pub type Obstacle = too_late | lacks(List<SupplyId>)
 pub fn for_orders(farm: Farm, today: Monday, expected: [Harvest], orders: [Order]) -> Schedule {
   claim result.today == today and result.has_all_bags(farm)
 
+  // Wherever there's time, enough is grown for all the orders.
+  claim every id: CropId, week: Monday {
+    if has_time(farm, today, id, week) {
+      ordered(orders, id, week)
+        <= picked(expected, id, week) + grown(farm, result.listed(), id, week)
+    }
+  }
+
   var schedule = Schedule { today, blocks: Map() }, unsold = Unsold.new()
   unsold.add(expected)
   proof nothing_needs_no_bags(farm, schedule)
-  for order in orders {
+  for at, order in orders {
+    invariant every id: CropId, week: Monday {
+      if has_time(farm, today, id, week) {
+        unsold.left(id, week) + ordered(orders[..at], id, week)
+          == picked(expected, id, week) + grown(farm, schedule.listed(), id, week)
+      }
+    }
+
     invariant schedule.today == today and schedule.has_all_bags(farm)
 
     crop = farm.crops[order.crop]
 
     // A later flush needs an earlier start, which helps if stock is about to expire.
-    for flush in crop.flushes {
+    for tried, flush in crop.flushes {
+      invariant every id: CropId, week: Monday {
+        if has_time(farm, today, id, week) {
+          unsold.left(id, week) + ordered(orders[..at], id, week)
+            == picked(expected, id, week) + grown(farm, schedule.listed(), id, week)
+        }
+      }
+
+      invariant if tried > 0 and has_time(farm, today, order.crop, order.monday) {
+        unsold.left(order.crop, order.monday) >= order.weight
+      }
+
       invariant schedule.today == today and schedule.has_all_bags(farm)
 
       shortfall = order.weight - unsold.left(order.crop, order.monday)
@@ -50,6 +98,8 @@ pub fn for_orders(farm: Farm, today: Monday, expected: [Harvest], orders: [Order
       if shortfall <= 0 or monday < today { break }
       wanted = shortfall.ceil_div(yield_in_week_of(crop, flush))
       blocks = schedule.add_up_to(farm, order.crop, monday, wanted)
+      proof yields_in_week(farm, order, flush, Batch { crop: order.crop, blocks, day: monday })
+      prove wanted * week_yield(crop.flushes, flush.days / 7) >= shortfall
       unsold.add(harvests.of_batch(farm, Batch { crop: order.crop, blocks, day: monday }))
     }
 
@@ -64,6 +114,8 @@ fn start_for(order: Order, flush: Flush) -> Monday { order.monday - flush.days /
 
 // What a block yields in the week of this flush, which may have a second flush in it.
 fn yield_in_week_of(crop: Crop, flush: Flush) -> Grams {
+  claim result == week_yield(crop.flushes, flush.days / 7)
+
   crop.flushes.filter(other => other.days / 7 == flush.days / 7).sum(other => other.per_block)
 }
 
@@ -78,10 +130,21 @@ fn Schedule.add_up_to(
   require monday >= @today
   proved require @has_all_bags(farm)
   claim @today == old @today and @has_all_bags(farm)
+  claim if can_buy_both(farm, crop, @today, monday) { result == wanted }
+  claim every id: CropId, week: Monday {
+    grown(farm, @listed(), id, week)
+      == grown(farm, (old self).listed(), id, week)
+        + batch_yield(farm, Batch { crop, blocks: result, day: monday }, id, week)
+  }
 
   // This is a binary search, which first tries them all since that usually works.
   var possible = 0, too_many = wanted + 1, blocks = wanted
   while possible + 1 < too_many {
+    invariant 0 <= possible < too_many <= wanted + 1
+    invariant if can_buy_both(farm, crop, @today, monday) {
+      too_many == wanted + 1 and blocks == wanted
+    }
+
     invariant possible == 0 or farm.has_recipe(crop)
     invariant possible == 0
       or is_fully_supplied(farm, self, Batch { crop, blocks: possible, day: monday })
@@ -95,10 +158,28 @@ fn Schedule.add_up_to(
     blocks = (possible + too_many) / 2
   }
 
+  spec before = self
   if possible > 0 {
-    spec before = self
     @blocks.get_or_insert((monday, crop), 0) += possible
+    prove every id: CropId, week: Monday {
+      total_yield(farm, @blocks, id, week)
+        == total_yield(farm, before.blocks, id, week)
+          + yield_of(farm, (monday, crop), possible, id, week)
+    } by {
+      yields_add(farm, (monday, crop), before.blocks.get((monday, crop)) else 0, possible, id, week)
+    }
+
     proof adding_keeps_supplied(farm, before, Batch { crop, blocks: possible, day: monday }, self)
+  }
+
+  prove every id: CropId, week: Monday {
+    grown(farm, @listed(), id, week)
+      == grown(farm, before.listed(), id, week)
+        + batch_yield(farm, Batch { crop, blocks: possible, day: monday }, id, week)
+  } by {
+    grown_by_blocks(farm, self, id, week)
+    grown_by_blocks(farm, before, id, week)
+    yield_is_per_block(farm, Batch { crop, blocks: possible, day: monday }, id, week)
   }
 
   possible
@@ -108,6 +189,7 @@ fn Schedule.add_up_to(
 fn Schedule.lacking(self, farm: Farm, extra: Batch) -> List<SupplyId> {
   proved require extra.day >= @today and (extra.day - @today) % 7 == 0
   claim farm.has_recipe(extra.crop)
+  claim if can_buy_both(farm, extra.crop, @today, extra.day) { result.is_empty() }
   claim if result.is_empty() and @has_all_bags(farm) { is_fully_supplied(farm, self, extra) }
 
   crop = farm.crops[extra.crop]
@@ -134,6 +216,7 @@ fn Schedule.lacking(self, farm: Farm, extra: Batch) -> List<SupplyId> {
 fn Schedule.has_bags(self, farm: Farm, id: SupplyId, extra: Batch) -> Bool {
   proved require extra.day >= @today and (extra.day - @today) % 7 == 0
   claim Int(id) < farm.supplies.size
+  claim if can_buy(farm, id, @today, extra.day) { result }
   claim if result and is_supplied(farm, id, self, none) { is_supplied(farm, id, self, extra) }
 
   supply = farm.supplies[id]
@@ -186,7 +269,7 @@ pub fn Schedule.batches(self) -> List<Batch> {
     batch.blocks > 0 and batch.day >= @today and (batch.day - @today) % 7 == 0
   }
 
-  claim is_in_order(result)
+  claim is_in_order(result) and is_permutation(result, @listed())
   claim every batch: Batch { result.has(batch) == is_planned(@blocks, none, batch) }
   claim every batch in result {
     result.count(other => other.crop == batch.crop and other.day == batch.day) == 1
