@@ -103,8 +103,7 @@ fn expiry_notes(farm: Farm, plan: Plan, until: Day) -> List<Text> {
   var notes = List<Text>()
   for allotment in plan.allotments {
     supply = farm.supplies[allotment.supply]
-    var unused: List<Int> = supply.lots.map(lot => lot.bags)
-    for draw in allotment.sources.flat_map(source => source.draws) { unused[draw.lot] -= draw.bags }
+    unused = stock.unused(supply, allotment.sources)
     for index, lot in supply.lots {
       if unused[index] > 0 and lot.expires is some(expiry) and expiry <= until {
         notes.push(
@@ -122,14 +121,7 @@ fn purchase_rows(farm: Farm, plan: Plan) -> Map<Monday, Rows> {
   var rows = Map<Monday, Rows>()
   for allotment in plan.allotments {
     supply = farm.supplies[allotment.supply]
-    var totals = Map<(Monday, Day), Int>()
-    for source in allotment.sources {
-      if source.purchase is some(purchase) {
-        totals.get_or_insert((purchase.day, source.batch.day), 0) += purchase.bags
-      }
-    }
-
-    for (monday, needed), count in totals {
+    for (monday, needed), count in stock.to_buy(allotment.sources) {
       rows.get_or_insert(monday, []).push([
         bags(count),
         "{supply.name} ({kg(supply.bag)})",

@@ -95,6 +95,33 @@ test "two crops' bags of one supply are bought together" {
   expect text.contains("3 bags  sawdust (10 kg)  from The Mill  arrives 2027-01-04, for 2027-01-04")
 }
 
+test "a batch that takes some bags from stock and buys the rest shows them all" {
+  text = sheets_for("""
+    [stock]
+    oyster spawn | 1 bag  | expires 2027-06-01
+    oyster spawn | 2 bags | expires 2027-05-01
+    [orders]
+    Anna | oyster | 28 kg | 2027-W04
+    """)
+  expect text.contains("Buy\n  4 bags  oyster spawn (1 kg)  from Spore Co  arrives 2026-12-31")
+  expect text.contains(
+    "7 kg       2 bags from stock (line 14), 1 bag from stock (line 13), 4 bags bought 2026-12-21\n"
+  )
+}
+
+test "a short order names every supply that it lacks" {
+  expect sheets_for("[orders]\nAnna | oyster | 1 kg | 2027-W02")
+    .contains("1 kg short of 1 kg  can't get enough oyster spawn or sawdust in time\n")
+}
+
+test "unused stock is noted if it expires by the day of the last flush" {
+  (expiry, is_noted) = each(("2027-01-12", true), ("2027-01-13", true), ("2027-01-14", false))
+  text = sheets_for(
+    "[stock]\nsawdust | 2 bags | expires {expiry}\n[growing]\noyster | 1 block | 2026-12-07"
+  )
+  expect text.contains("Unused at expiry on {expiry}: 2 bags of sawdust (line 13).") == is_noted
+}
+
 test "a farm with nothing to do has one sheet" {
   expect sheets_for("[growing]\noyster | 3 blocks | 2020-01-06").ends_with(
     "There are no orders to plan for.\n\n=== 2026-W52, Monday 2026-12-21 ===\nNothing to do.\n"

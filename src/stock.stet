@@ -193,3 +193,40 @@ pub fn allot(farm: Farm, id: SupplyId, today: Monday, batches: [Batch]) -> List<
 
   sources
 }
+
+spec fn bought_for(source: Source, ordered: Int, needed: Int) -> Int {
+  purchase = source.purchase else return 0
+  if purchase.day == ordered and source.batch.day == needed { purchase.bags } else { 0 }
+}
+
+// Adds up the purchases, by the Monday that they're ordered on and the day that they're for.
+pub fn to_buy(sources: [Source]) -> Map<(Monday, Day), Int> {
+  claim every ordered: Monday, needed: Day {
+    (result.get((ordered, needed)) else 0)
+      == sources.sum(source => bought_for(source, ordered, needed))
+  }
+
+  var totals = Map<(Monday, Day), Int>()
+  for source in sources {
+    if source.purchase is some(purchase) {
+      totals.get_or_insert((purchase.day, source.batch.day), 0) += purchase.bags
+    }
+  }
+
+  totals
+}
+
+// Returns the number of bags in each lot that no batch takes.
+pub fn unused(supply: Supply, sources: [Source]) -> List<Int> {
+  claim result.size == supply.lots.size
+  claim every index, lot in supply.lots {
+    result[index] == lot.bags - sources.sum(source => drawn(source.draws, index))
+  }
+
+  var left: List<Int> = supply.lots.map(lot => lot.bags)
+  for source in sources {
+    for draw in source.draws { left[draw.lot] -= draw.bags }
+  }
+
+  left
+}
