@@ -1,5 +1,6 @@
 import ./farm { Mistake }
 import ./helpers { day, recipes }
+import ./random_files { random_file }
 
 fn mistake_in(text: Str) -> Text {
   _ = parse(text) catch mistake { return "{mistake.line}: {mistake.message}" }
@@ -41,6 +42,11 @@ test "growing batches and orders are read" {
     == ["Pier #9, Inc. 2500 2026-W53 2026-W53", "Chez Anna 1000 2026-W52 2027-W02"]
 }
 
+test "a random farm reads back from its file" (seed: Int) {
+  file = random_file(seed)
+  expect parse(file.text) == file.farm
+}
+
 test "comments, blank lines and a Windows editor's marks are skipped" {
   expect parse("\u{feff}# My farm\r\n\r\n" + recipes.replace("\n", "\r\n")) == parse(recipes)
 }
@@ -67,6 +73,10 @@ test "a mistake is reported with its line" {
     ("[crops]\nenoki | oyster spawn | 1 g | sawdust | 1 g", `"enoki" has no row under [flushes]`),
     ("[flushes]\nenoki | 9 days | 1 kg", `"enoki" isn't listed under [crops]`),
     ("[flushes]\noyster | 14 days | 1 kg", "each flush must be later than the last"),
+    ("[flushes]\noyster | 37 days | 1 kg", "each flush must be later than the last"),
+    ("[flushes]\noyster | 3651 days | 1 kg", "expected a time such as 10 days"),
+    ("[stock]\nsawdust | 1 bag | arrives 2027-02-01 | arrives 2027-03-01", "expected expires DATE"),
+    ("[orders]\nAnna | oyster | 1 kg | 2027-W01 | 2027-W02", "a row of [orders] has"),
     ("[growing]\noyster | 3 bags | 2026-12-07", "expected a whole number such as 3 blocks"),
     ("[orders]\nAnna | enoki | 1 kg | 2027-W01", `"enoki" isn't listed under [crops]`),
     ("[orders]\nAnna | oyster | 1 kg | 2027-01-04", "expected a week"),

@@ -1,0 +1,106 @@
+// Writes small random farm files around New Year's, along with what each one means.
+import random
+import time
+import ./calendar { Day, WeekNumber }
+import ./farm {
+  Batch, Booking, Crop, CropId, Farm, Flush, Growing, Ingredient, Kind, Lot, Supply, SupplyId,
+}
+
+// `today` is the Monday to plan from.
+pub data FarmFile { text: Text, farm: Farm, today: Day }
+
+// This uses Stet's own dates, and neither Python's nor the program's calendar.
+pub fn week_of(day: Day) -> WeekNumber {
+  (year, week) = time.Date.from_day_number(day).iso_week()
+  WeekNumber { year, week }
+}
+
+fn date(day: Day) -> time.Date { time.Date.from_day_number(day) }
+
+// Returns the new line's number.
+fn FarmFile.add_line(edit self, line: Str) -> Int {
+  @text.add("{line}\n")
+  @text.lines().size
+}
+
+// Dates are often whole weeks apart, or a day off that, since the rules' edges are there.
+fn days_up_to(edit rng: random.Rng, weeks: Int) -> Int {
+  7 * rng.below(weeks) + [0, 0, 1, 6, rng.below(7)][rng.below(5)]
+}
+
+fn FarmFile.add_supply(edit self, edit rng: random.Rng, name: Str, kind: Kind) {
+  bag = 250 * (1 + rng.below(6))
+  lead_days = days_up_to(edit rng, 3)
+  supplier = "{name} shop"
+  _ = @add_line("[supplies]\n{name} | {kind.name} | {bag} g | {lead_days} days | {supplier}")
+  _ = @add_line("[stock]")
+  var lots = List<Lot>()
+  for _ in 0..rng.below(4) {
+    var lot = Lot { line: 0, bags: rng.below(4) }
+    var row = "{name} | {lot.bags} bags"
+    if kind is :spawn or rng.below(2) == 0 { lot.expires = @today - 7 + days_up_to(edit rng, 12) }
+    if rng.below(3) == 0 { lot.arrives = @today + days_up_to(edit rng, 3) }
+    if lot.expires is some(day) { row.add(" | expires {date(day)}") }
+    if lot.arrives is some(day) { row.add(" | arrives {date(day)}") }
+    lot.line = @add_line(row)
+    lots.push(lot)
+  }
+
+  @farm.supplies.push(Supply { name, kind, bag, lead_days, supplier, lots })
+}
+
+// The first two supplies are spawn, and the others are substrate.
+fn FarmFile.add_crop(edit self, edit rng: random.Rng, name: Str) {
+  var row = "[crops]\n{name}", ingredients = List<Ingredient>()
+  for first in [0, 2] {
+    supply = SupplyId.at(@farm.supplies, first + rng.below(2))
+    per_block = 125 * (1 + rng.below(4))
+    row.add(" | {@farm.supplies[supply].name} | {per_block} g")
+    ingredients.push(Ingredient { supply, per_block })
+  }
+
+  _ = @add_line("{row}\n[flushes]")
+  var flushes = List<Flush>(), days = days_up_to(edit rng, 3)
+  for _ in 0..=rng.below(3) {
+    per_block = 250 * (1 + rng.below(4))
+    _ = @add_line("{name} | {days} days | {per_block} g")
+    flushes.push(Flush { days, per_block })
+    days += 1 + days_up_to(edit rng, 2)
+  }
+
+  @farm.crops.push(Crop { name, spawn: ingredients[0], substrate: ingredients[1], flushes })
+}
+
+fn FarmFile.add_growing(edit self, edit rng: random.Rng) {
+  crop = CropId.at(@farm.crops, rng.below(@farm.crops.size))
+  batch = Batch { crop, blocks: rng.below(5), day: @today + 6 - rng.below(35) }
+  line =
+    @add_line("[growing]\n{@farm.crops[crop].name} | {batch.blocks} blocks | {date(batch.day)}")
+  @farm.growing.push(Growing { line, batch })
+}
+
+// It may be over before the plan starts, or end in its first week.
+fn FarmFile.add_booking(edit self, edit rng: random.Rng) {
+  restaurant = ["Chez Anna", "Bo"][rng.below(2)]
+  crop = CropId.at(@farm.crops, rng.below(@farm.crops.size))
+  weight = 250 * (1 + rng.below(12)) + rng.below(2)
+  start = @today + 7 * (rng.below(9) - 2)
+  (first, last) = (week_of(start), week_of(start + 7 * rng.below(4)))
+  weeks = if first == last { "{first}" } else { "{first} to {last}" }
+  line = @add_line("[orders]\n{restaurant} | {@farm.crops[crop].name} | {weight} g | {weeks}")
+  @farm.bookings.push(Booking { line, restaurant, crop, weight, first, last })
+}
+
+pub fn random_file(seed: Int) -> FarmFile {
+  var rng = random.new(seed)
+
+  // These are 2026-11-30 and 2027-11-29. Only the first year has a week 53.
+  today = [20_787, 21_151][rng.below(2)] + 7 * rng.below(7)
+  var file = FarmFile { text: "", farm: Farm {}, today }
+  for name in ["grain spawn", "plug spawn"] { file.add_supply(edit rng, name, :spawn) }
+  for name in ["straw", "sawdust"] { file.add_supply(edit rng, name, :substrate) }
+  for name in ["oyster", "lion's mane", "enoki"] { file.add_crop(edit rng, name) }
+  for _ in 0..rng.below(4) { file.add_growing(edit rng) }
+  for _ in 0..rng.below(9) { file.add_booking(edit rng) }
+  file
+}
