@@ -1,0 +1,286 @@
+// Plans random farm files, and then follows each printed plan as the grower would. She has only her
+// file and the sheets, so this calls none of the program's code to work out what they should say.
+import time
+import ./calendar { Day }
+import ./demand
+import ./farm { Batch, Crop, CropId, Farm, Supply }
+import ./farm_file
+import ./helpers { day }
+import ./plan
+import ./random_files { FarmFile, random_file, week_of }
+import ./sheet
+
+fn print_plan(file: FarmFile, max_weeks: Int? = none) -> Text {
+  farm = farm_file.parse(file.text)
+  wanted = demand.starting_in(farm, week_of(file.today))
+  sheet.render(farm, wanted, plan.make(farm, wanted.today, wanted.orders), max_weeks)
+}
+
+data Row { heading: Text, cells: List<Text> }
+
+// One week's sheet, or the summary above them.
+data Page { monday: Day, rows: List<Row> = [] }
+data Printout { verdict: Text, summary: Page, weeks: List<Page> }
+
+fn Page.under(self, heading: Str) -> List<List<Text>> {
+  @rows.filter(row => row.heading == heading).map(row => row.cells)
+}
+
+fn date(day: Day) -> time.Date { time.Date.from_day_number(day) }
+fn title(monday: Day) -> Text { "{week_of(monday)}, Monday {date(monday)}" }
+
+fn number(cell: Str) -> Int {
+  cell.cut(' ').0.to_int() else panic("expected a number first")
+}
+
+fn bags(count: Int) -> Text { count.with_noun("bag") }
+
+fn kg(grams: Int) -> Text {
+  var text = "{grams / 1000}.{(grams % 1000).zero_pad(3)}"
+  while text.ends_with("0") { _ = text.pop() }
+  "{text.trim_suffix(".")} kg"
+}
+
+// The titles have to name every week in turn, from the first.
+fn read_plan(file: FarmFile) -> Printout {
+  lines = print_plan(file).lines().filter(line => not line.is_empty()).map(line => Text(line))
+  expect lines[0] == "Buying plan from {title(file.today)}"
+  var pages: List<Page> = [Page { monday: file.today }], heading = "Summary"
+  for line in lines[2..] {
+    if line.starts_with("===") {
+      monday = file.today + 7 * (pages.size - 1)
+      expect line == "=== {title(monday)} ==="
+      pages.push(Page { monday })
+    } else if line.starts_with("  ") {
+      cells = line.split_text("  ").map(cell => Text(cell.trim())).filter(cell => cell != "")
+      pages[pages.size - 1].rows.push(Row { heading, cells })
+    } else {
+      heading = line
+    }
+  }
+
+  Printout { verdict: lines[1], summary: pages[0], weeks: copy pages[1..] }
+}
+
+// Under Inoculate, a batch has one row for itself, one for its spawn and one for its substrate.
+fn started(farm: Farm, page: Page) -> List<Batch> {
+  page.under("Inoculate").chunks(3).map(rows => {
+    index = farm.crops.find_where(crop => crop.name == rows[0][0]) else panic("no such crop")
+    Batch { crop: CropId.at(farm.crops, index), blocks: number(rows[0][1]), day: page.monday }
+  })
+}
+
+fn all_batches(farm: Farm, printout: Printout) -> List<Batch> {
+  farm.growing.map(each => each.batch) + printout.weeks.flat_map(page => started(farm, page))
+}
+
+// The day of the last flush, or the Monday of the last order if that's later.
+fn last_day(file: FarmFile, printout: Printout) -> Day {
+  var last = file.today
+  while file.farm.bookings.any(each => each.last > week_of(last)) { last += 7 }
+  for batch in all_batches(file.farm, printout) {
+    for flush in file.farm.crops[batch.crop].flushes { last = max(last, batch.day + flush.days) }
+  }
+
+  last
+}
+
+// Checks the week's rows under Pick, and returns the grams of each crop.
+fn pick(farm: Farm, batches: [Batch], page: Page) -> List<Int> {
+  var grams = List.filled(farm.crops.size, 0), rows = List<List<Text>>()
+  for offset, weekday in ["Mon", "Tue", "Wed", "Thu", "Fri", "Sat", "Sun"] {
+    for batch in batches.filter(each => each.blocks > 0) {
+      crop = farm.crops[batch.crop]
+      for index, flush in crop.flushes {
+        if batch.day + flush.days != page.monday + offset { continue }
+        grams[Int(batch.crop)] += batch.blocks * flush.per_block
+        rows.push([
+          "{weekday} {date(page.monday + offset)}",
+          crop.name,
+          kg(batch.blocks * flush.per_block),
+          "flush {index + 1} of {batch.blocks.with_noun("block")} from {date(batch.day)}",
+        ])
+      }
+    }
+  }
+
+  expect page.under("Pick") == rows
+  grams
+}
+
+test "every order in the file is delivered from that week's picking, or marked short" (seed: Int) {
+  file = random_file(seed)
+  farm = file.farm
+  printout = read_plan(file)
+  expect printout.weeks.size == (last_day(file, printout) - file.today) / 7 + 1
+
+  var order_count = 0, missing = 0, short_rows = List<List<Text>>()
+  for page in printout.weeks {
+    week = week_of(page.monday)
+    var left = pick(farm, all_batches(farm, printout), page), rows = List<List<Text>>()
+    for order in farm.bookings.filter(each => each.first <= week <= each.last) {
+      crop = farm.crops[order.crop].name
+      sent = min(order.weight, left[Int(order.crop)])
+      short = order.weight - sent
+      left[Int(order.crop)] -= sent
+      order_count += 1
+      missing += short
+      status = if short == 0 { "covered" } else { "SHORT by {kg(short)}, send {kg(sent)}" }
+      rows.push([order.restaurant, crop, kg(order.weight), status])
+      if short > 0 {
+        short_rows.push([
+          "{week}",
+          order.restaurant,
+          crop,
+          "{kg(short)} short of {kg(order.weight)}",
+        ])
+      }
+    }
+
+    expect page.under("Deliver") == rows
+    var spare = List<List<Text>>()
+    for index, grams in left {
+      if grams > 0 { spare.push([farm.crops[index].name, kg(grams)]) }
+    }
+
+    expect page.under("Spare").sorted() == spare.sorted()
+  }
+
+  expect printout.summary.under("Summary").map(cells => copy cells[..4]) == short_rows
+  orders = order_count.with_noun("order")
+  expect printout.verdict
+    == if missing > 0 {
+      "SHORT: {short_rows.size} of {orders}, by {kg(missing)} in all"
+    } else if order_count > 0 {
+      "Every order is covered ({orders})."
+    } else {
+      "There are no orders to plan for."
+    }
+}
+
+// Bags of one supply. `origin` is how a row under Inoculate names them.
+data Pile { supply: Text, origin: Text, bags: Int, good_from: Day, good_until: Day }
+
+fn stock_piles(supply: Supply) -> List<Pile> {
+  supply.lots.map(lot => Pile {
+    supply: supply.name,
+    origin: "from stock (line {lot.line})",
+    bags: lot.bags,
+    good_from: lot.arrives else Int.min_value(),
+    good_until: lot.expires.map(expiry => expiry - 1) else Int.max_value(),
+  })
+}
+
+// What's bought has to be used on the day that it's for, within a week of its arrival.
+fn buy(farm: Farm, monday: Day, cells: [Text]) -> Pile {
+  supply = farm.supplies.first_where(each => cells[1] == "{each.name} ({kg(each.bag)})")
+    else panic("no such supply")
+  arrival = monday + supply.lead_days
+  needed = day(cells[3].last_bytes(10))
+  expect cells[2..] == ["from {supply.supplier}", "arrives {date(arrival)}, for {date(needed)}"]
+  expect number(cells[0]) > 0 and arrival <= needed < arrival + 7
+  Pile {
+    supply: supply.name,
+    origin: "bought {date(monday)}",
+    bags: number(cells[0]),
+    good_from: needed,
+    good_until: needed,
+  }
+}
+
+// Takes the bags that a batch's row names. They have to be there, be good, and be just enough.
+fn open_bags(edit shelf: List<Pile>, supply: Supply, grams: Int, monday: Day, cells: [Text]) {
+  expect cells[..2] == [supply.name, kg(grams)]
+  var opened = 0
+  for part in cells[2].split_text(", ") {
+    count = number(part)
+    at = shelf.find_where(
+      pile => pile.supply == supply.name and part == "{bags(count)} {pile.origin}"
+    ) else panic("those bags were never in stock or bought")
+    expect 0 < count <= shelf[at].bags and shelf[at].good_from <= monday <= shelf[at].good_until
+    shelf[at].bags -= count
+    opened += count
+  }
+
+  expect (opened - 1) * supply.bag < grams <= opened * supply.bag
+}
+
+fn expected_notes(file: FarmFile, shelf: [Pile], until: Day) -> List<Text> {
+  var notes = List<Text>()
+  past = file.farm.bookings.filter(each => each.first < week_of(file.today))
+  if not past.is_empty() {
+    noun = if past.size == 1 { "line" } else { "lines" }
+    lines = past.map(each => "{each.line}").join(", ")
+    notes.push("Orders for weeks before {date(file.today)} are left out ({noun} {lines}).")
+  }
+
+  for pile in shelf.filter(each => each.bags > 0 and each.good_until < until) {
+    line = pile.origin.trim_prefix("from stock ")
+    notes.push(
+      "Unused at expiry on {date(pile.good_until + 1)}: {bags(pile.bags)} of {pile.supply} {line}."
+    )
+  }
+
+  notes
+}
+
+test "a grower who buys what the sheets say has just the bags that they tell her to open" (
+  seed: Int,
+) {
+  file = random_file(seed)
+  farm = file.farm
+  printout = read_plan(file)
+  var shelf = farm.supplies.flat_map(supply => stock_piles(supply))
+  for page in printout.weeks {
+    for cells in page.under("Buy") { shelf.push(buy(farm, page.monday, cells)) }
+    rows = page.under("Inoculate")
+    for index, batch in started(farm, page) {
+      crop = farm.crops[batch.crop]
+      expect rows[3 * index][2] == "first flush {date(page.monday + crop.flushes[0].days)}"
+      for offset, each in [crop.spawn, crop.substrate] {
+        grams = batch.blocks * each.per_block
+        open_bags(
+          edit shelf,
+          farm.supplies[each.supply],
+          grams,
+          page.monday,
+          rows[3 * index + 1 + offset],
+        )
+      }
+    }
+  }
+
+  expect shelf.all(pile => pile.bags == 0 or pile.origin.starts_with("from stock"))
+  expect printout.summary.under("Notes").map(cells => cells[0])
+    == expected_notes(file, shelf, last_day(file, printout))
+}
+
+// plan.tests judges the reasons themselves, against a slow model.
+test "each short order is printed with the plan's whole reason" (seed: Int) {
+  file = random_file(seed)
+  farm = file.farm
+  wanted = demand.starting_in(farm, week_of(file.today))
+  shortages = plan.make(farm, wanted.today, wanted.orders).shortages
+  rows = read_plan(file).summary.under("Summary")
+  expect rows.size == shortages.size
+  for index, shortage in shortages {
+    reason = rows[index][4]
+    first_flush = date(file.today + farm.crops[shortage.delivery.order.crop].flushes[0].days)
+    match shortage.obstacle {
+      :too_late => expect reason == "too late to grow before {first_flush}"
+      :lacks(ids) => {
+        expect not ids.is_empty() and reason.starts_with("can't get enough ")
+        for id, supply in farm.supplies {
+          expect reason.contains(supply.name) == ids.any(each => Int(each) == id)
+        }
+      }
+    }
+  }
+}
+
+test "asking for fewer weeks only leaves off the later sheets" (seed: Int) {
+  file = random_file(seed)
+  count = each(1, 3)
+  pages = print_plan(file).split_text("\n===").map(page => Text(page))
+  expect print_plan(file, count) == pages.first_items(count + 1).join("\n===")
+}
