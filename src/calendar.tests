@@ -52,6 +52,11 @@ test "a year that's shifted by a day or a week is caught" {
   expect Calendar.load(2027, 2027) fails :wrong_monday(WeekNumber { year: 2027, week: 1 })
 }
 
+test "a year that stops at the end of an earlier month is caught" {
+  IsoWeeks.mondays.answer_next(every_seventh_day("2027-01-04", 48))
+  expect Calendar.load(2027, 2027) fails :wrong_year_end(2027)
+}
+
 test "a year with a week 54 is caught" {
   IsoWeeks.mondays.answer_next(every_seventh_day("2025-12-29", 54))
   expect Calendar.load(2026, 2026) fails :wrong_year_end(2026)

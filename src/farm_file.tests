@@ -42,6 +42,12 @@ test "growing batches and orders are read" {
     == ["Pier #9, Inc. 2500 2026-W53 2026-W53", "Chez Anna 1000 2026-W52 2027-W02"]
 }
 
+test "a crop's flushes, batches and orders can name it in another case" {
+  rows = "[flushes]\nOYSTER | 50 days | 1 g\n[growing]\nOYSTER | 1 block | 2026-12-08\n"
+    + "[orders]\nAnna | OYSTER | 1 kg | 2026-W53"
+  expect parse(recipes + rows) == parse(recipes + rows.replace("OYSTER", "oyster"))
+}
+
 test "a random farm reads back from its file" (seed: Int) {
   file = random_file(seed)
   expect parse(file.text) == file.farm
@@ -71,6 +77,8 @@ test "a mistake is reported with its line" {
     ("[crops]\noyster | oyster spawn | 1 g | sawdust | 1 g", `"oyster" is listed twice`),
     ("[crops]\nenoki | sawdust | 1 g | sawdust | 1 g", `"sawdust" isn't spawn`),
     ("[crops]\nenoki | oyster spawn | 1 g | sawdust | 1 g", `"enoki" has no row under [flushes]`),
+    ("[crops]\nenoki | oyster spawn | 1 g | oyster spawn | 1 g", `"oyster spawn" isn't substrate`),
+    ("[orders]\nAnna | oyster | 1 kg | 2027-W02 to 2027-W01", "the order ends before it begins"),
     ("[flushes]\nenoki | 9 days | 1 kg", `"enoki" isn't listed under [crops]`),
     ("[flushes]\noyster | 14 days | 1 kg", "each flush must be later than the last"),
     ("[flushes]\noyster | 37 days | 1 kg", "each flush must be later than the last"),

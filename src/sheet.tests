@@ -122,6 +122,16 @@ test "unused stock is noted if it expires by the day of the last flush" {
   expect text.contains("Unused at expiry on {expiry}: 2 bags of sawdust (line 13).") == is_noted
 }
 
+// The batch starts on the last day of 2027-W52, and 2028 has only 364 days of weeks.
+test "a flush is on the sheets even if it comes years after the last order" {
+  (days, picked) = each((364, "Sun 2028-12-31"), (365, "Mon 2029-01-01"), (729, "Mon 2029-12-31"))
+  rows = "[growing]\nshiitake | 1 block | 2028-01-02"
+  farm = farm_file.parse(recipes.replace("70 days", "{days} days") + rows)
+  wanted = demand.starting_in(farm, week("2027-W52"))
+  text = render(farm, wanted, plan.make(farm, wanted.today, wanted.orders), none)
+  expect text.contains("Pick\n  {picked}  shiitake  1 kg")
+}
+
 test "a farm with nothing to do has one sheet" {
   expect sheets_for("[growing]\noyster | 3 blocks | 2020-01-06").ends_with(
     "There are no orders to plan for.\n\n=== 2026-W52, Monday 2026-12-21 ===\nNothing to do.\n"
