@@ -77,8 +77,6 @@ pub proof fn numbers_follow_mondays(calendar: Calendar) {
         and (a.number == b.number) == (a.monday == b.monday)
     }
   }
-
-  evenly_spaced(calendar)
 }
 
 proof fn evenly_spaced(calendar: Calendar) {

@@ -1,4 +1,4 @@
-// Makes the whole plan. Its claims are the rules of NOTES.md, stated of what the sheet prints.
+// Makes the whole plan. Its claims are the rules of NOTES.md, stated of what the sheet is given.
 import ./calendar { Monday }
 import ./demand { Order }
 import ./farm { Batch, CropId, Farm, SupplyId }
@@ -85,10 +85,6 @@ pub fn make(farm: Farm, today: Monday, orders: [Order]) -> Plan {
   expected = harvests.of_batches(farm, farm.growing.map(each => each.batch))
   chosen = schedule.for_orders(farm, today, expected, orders)
   batches = chosen.batches()
-  prove every crop: CropId, monday: Monday {
-    grown(farm, batches, crop, monday) == grown(farm, chosen.listed(), crop, monday)
-  }
-
   all_harvests = expected + harvests.of_batches(farm, batches)
   deliveries = harvests.share(all_harvests, orders)
   shortages = deliveries

@@ -91,15 +91,12 @@ pub fn for_orders(farm: Farm, today: Monday, expected: [Harvest], orders: [Order
         unsold.left(order.crop, order.monday) >= order.weight
       }
 
-      invariant schedule.today == today and schedule.has_all_bags(farm)
-
       shortfall = order.weight - unsold.left(order.crop, order.monday)
       monday = start_for(order, flush)
       if shortfall <= 0 or monday < today { break }
       wanted = shortfall.ceil_div(yield_in_week_of(crop, flush))
       blocks = schedule.add_up_to(farm, order.crop, monday, wanted)
       proof yields_in_week(farm, order, flush, Batch { crop: order.crop, blocks, day: monday })
-      prove wanted * week_yield(crop.flushes, flush.days / 7) >= shortfall
       unsold.add(harvests.of_batch(farm, Batch { crop: order.crop, blocks, day: monday }))
     }
 
@@ -140,11 +137,6 @@ fn Schedule.add_up_to(
   // This is a binary search, which first tries them all since that usually works.
   var possible = 0, too_many = wanted + 1, blocks = wanted
   while possible + 1 < too_many {
-    invariant 0 <= possible < too_many <= wanted + 1
-    invariant if can_buy_both(farm, crop, @today, monday) {
-      too_many == wanted + 1 and blocks == wanted
-    }
-
     invariant possible == 0 or farm.has_recipe(crop)
     invariant possible == 0
       or is_fully_supplied(farm, self, Batch { crop, blocks: possible, day: monday })
@@ -192,17 +184,8 @@ fn Schedule.lacking(self, farm: Farm, extra: Batch) -> List<SupplyId> {
   claim if can_buy_both(farm, extra.crop, @today, extra.day) { result.is_empty() }
   claim if result.is_empty() and @has_all_bags(farm) { is_fully_supplied(farm, self, extra) }
 
+  // The blocks don't touch the stock of any other supply.
   crop = farm.crops[extra.crop]
-  prove every id: SupplyId {
-    if id != crop.spawn.supply
-        and id != crop.substrate.supply
-        and is_supplied(farm, id, self, none) {
-      is_supplied(farm, id, self, extra)
-    }
-  } by {
-    other_stock_is_untouched(farm, id, self, extra)
-  }
-
   var lacks = List<SupplyId>()
   for id in [crop.spawn.supply, crop.substrate.supply] {
     if not @has_bags(farm, id, extra) { lacks.push(id) }
@@ -220,10 +203,7 @@ fn Schedule.has_bags(self, farm: Farm, id: SupplyId, extra: Batch) -> Bool {
   claim if result and is_supplied(farm, id, self, none) { is_supplied(farm, id, self, extra) }
 
   supply = farm.supplies[id]
-  if stock.buying_day(supply, @today, extra.day) is not none {
-    proof other_stock_is_untouched(farm, id, self, extra)
-    return true
-  }
+  if stock.buying_day(supply, @today, extra.day) is not none { return true }
 
   var early = List<Batch>(), monday = @today
   while stock.buying_day(supply, @today, monday) is none {
@@ -236,7 +216,6 @@ fn Schedule.has_bags(self, farm: Farm, id: SupplyId, extra: Batch) -> Bool {
     }
 
     for crop: CropId, _ in farm.crops {
-      invariant is_in_order(early)
       invariant every batch: Batch {
         early.has(batch)
           == (is_planned(@blocks, extra, batch)

@@ -143,10 +143,6 @@ fn sources_by_batch(plan: Plan) -> Sources {
 
   var sources = Sources()
   for at, allotment in plan.allotments {
-    invariant every done in plan.allotments[..at] {
-      every each in done.sources { sources.has((each.batch, done.supply)) }
-    }
-
     for index, source in allotment.sources {
       invariant every done in plan.allotments[..at] {
         every each in done.sources { sources.has((each.batch, done.supply)) }

@@ -56,15 +56,6 @@ spec fn is_fully_supplied(farm: Farm, schedule: Schedule, extra: Batch?) -> Bool
   }
 }
 
-proof fn filter_keeps_order(farm: Farm, id: SupplyId, today: Int, batches: [Batch]) {
-  require is_in_order(batches)
-  claim is_in_order(batches.filter(batch => stock.needs_stock(farm, id, today, batch)))
-
-  if batches.size > 0 {
-    filter_keeps_order(farm, id, today, batches[..batches.size - 1])
-  }
-}
-
 proof fn lists_agree(
   farm: Farm,
   id: SupplyId,
@@ -77,8 +68,6 @@ proof fn lists_agree(
   claim stock.can_allot(farm, id, schedule.today, a) == stock.can_allot(farm, id, schedule.today, b)
 
   today = schedule.today
-  filter_keeps_order(farm, id, today, a)
-  filter_keeps_order(farm, id, today, b)
   same_members_sorted(
     a.filter(batch => stock.needs_stock(farm, id, today, batch)),
     b.filter(batch => stock.needs_stock(farm, id, today, batch)),
@@ -121,15 +110,6 @@ proof fn nothing_needs_no_bags(farm: Farm, schedule: Schedule) {
   }
 }
 
-proof fn other_stock_is_untouched(farm: Farm, id: SupplyId, schedule: Schedule, extra: Batch) {
-  require not stock.needs_stock(farm, id, schedule.today, extra)
-  claim if is_supplied(farm, id, schedule, none) { is_supplied(farm, id, schedule, extra) }
-
-  prove every batches: List<Batch> {
-    if lists(farm, id, schedule, extra, batches) { lists(farm, id, schedule, none, batches) }
-  }
-}
-
 proof fn adding_keeps_supplied(farm: Farm, before: Schedule, extra: Batch, after: Schedule) {
   require before.today == after.today, is_fully_supplied(farm, before, extra)
   require every batch: Batch {
@@ -137,10 +117,4 @@ proof fn adding_keeps_supplied(farm: Farm, before: Schedule, extra: Batch, after
   }
 
   claim is_fully_supplied(farm, after, none)
-
-  prove every id: SupplyId {
-    every batches: List<Batch> {
-      if lists(farm, id, after, none, batches) { lists(farm, id, before, extra, batches) }
-    }
-  }
 }

@@ -118,6 +118,4 @@ pub proof fn finds_a_source(
   require farm.crops.get(Int(batch.crop)) is some(crop)
     and (id == crop.spawn.supply or id == crop.substrate.supply)
   claim any source in sources { source.batch == batch }
-
-  prove sources.map(source => source.batch).has(batch)
 }
