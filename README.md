@@ -78,22 +78,43 @@ one that's listed first. An order that can wait for a purchase leaves the stock 
 The bags that expire first are used first. [NOTES.md](NOTES.md) has the finer rules.
 
 ## How sure it is
-**Proved,** for every plan that's made (src/plan.stet):
+The proofs begin with the farm as it was read from the file, and end with the plan that's handed to
+the sheets. They cover every run that gets that far.
+
+**Proved of the orders** (src/demand.stet):
+- From the first week on, each week has just the orders that the rows of `[orders]` book for it, in
+  the file's order. That includes a week 53. Each row that has an earlier week is recorded as such.
+
+**Proved of the plan** (src/plan.stet):
 - Every gram of every order is either covered or short, and each short order is listed.
 - A week's harvests add up to exactly what the batches yield in it, and no more than that is
-  promised.
-- Nothing is bought or inoculated before the first Monday, and each purchase arrives by its batch's
-  inoculation day.
+  promised. An order is short only if all of its crop is promised in that week.
+- An order is never short if spawn and substrate that are bought on the first Monday would arrive in
+  time for a batch whose first flush is in its week.
+- A new batch starts on a Monday, and never before the first. A crop has at most one on a Monday.
+- Nothing is bought before the first Monday. Each purchase is made on the last Monday from which it
+  arrives by its batch's inoculation day.
 - No batch is given a bag from stock that has expired or hasn't arrived, and no row of stock gives
   more bags than it has.
-- Each new batch has its own whole bags, which hold enough for its recipe, with no bag to spare.
+- Each new batch has its own whole bags of both spawn and substrate, which hold enough for its
+  recipe, with no bag to spare.
+- The scheduler never picks a batch that there are no bags for, so the program can't stop for that.
+
+**Proved of two sums that the sheets use** (src/stock.stet): the bags to buy add up to the batches'
+purchases, and a row's unused bags are those that no batch takes. Printing them is only tested.
 
 **Checked on every run:** Python's `date.fromisocalendar` supplies the Mondays. Each has to be seven
 days after the one before, across New Year's too, and to be the Monday of the week that it's named
-for. No year may lose its last week. If that fails, or the schedule has a batch that there are no
-bags for, no plan is printed.
+for. No year may lose its last week. If that fails, no plan is printed. Nor is one if a total
+overflows, or if an index or a date is out of range. Those aren't all proved to be out of reach.
 
-**Only tested:** which batches are started and who gets scarce stock, that no block could be added
-for a short order, and that nothing is bought while a good bag stays on the shelf. Those are tried
-on random farms, against slow models. Reading the file, turning its orders into weekly ones and
-laying out the sheets are tested by examples.
+**Only tested:**
+- Reading the file, that a valid one is accepted, and choosing the coming Monday. Random farms are
+  written out and read back, and mistakes are tried by examples.
+- All that's printed. src/audit.tests reads the sheets of random farms and follows them as the
+  grower would: it buys, opens bags, picks and delivers, and compares that with her file.
+- What's grown for an order that can't wait for a purchase, that no block could be added for a
+  short order, and the reason that's given for it. Also that no more is grown than the orders call
+  for, who gets scarce stock or a scarce harvest, and that nothing is bought while a good bag stays
+  on the shelf. Those are tried on random farms, against slow models.
+- That next Monday's plan agrees with this one, apart from the exception in NOTES.md.
