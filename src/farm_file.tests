@@ -57,6 +57,11 @@ test "comments, blank lines and a Windows editor's marks are skipped" {
   expect parse("\u{feff}# My farm\r\n\r\n" + recipes.replace("\n", "\r\n")) == parse(recipes)
 }
 
+test "a comment ends at a carriage return, and doesn't hide the orders after it" {
+  text = "# My farm\n{recipes}[orders]\nAnna | oyster | 1 kg | 2027-W05\n"
+  expect parse(text.replace("\n", "\r")).bookings.size == 1
+}
+
 expect mistake_in("sawdust | 3 bags") == "1: expected a heading, such as [supplies]"
 
 test "a mistake is reported with its line" {
