@@ -1,3 +1,4 @@
+import random
 import ./farm { Mistake }
 import ./helpers { day, recipes }
 import ./random_files { random_file }
@@ -51,6 +52,14 @@ test "a crop's flushes, batches and orders can name it in another case" {
 test "a random farm reads back from its file" (seed: Int) {
   file = random_file(seed)
   expect parse(file.text) == file.farm
+}
+
+test "a random farm reads back with the same line numbers, however each line ends" (seed: Int) {
+  file = random_file(seed)
+  ends: [Str; 6] = ["\n", "\r\n", "\r", "\u{85}", "\u{2028}", "\u{2029}"]
+  var rng = random.new(seed), text = ""
+  for line in file.text.lines() { text.add("{line}{ends[rng.below(ends.size)]}") }
+  expect parse(text) == file.farm
 }
 
 test "comments, blank lines and a Windows editor's marks are skipped" {

@@ -87,7 +87,8 @@ fn FarmFile.add_booking(edit self, edit rng: random.Rng) {
   start = @today + 7 * (rng.below(9) - 2)
   (first, last) = (week_of(start), week_of(start + 7 * rng.below(4)))
   weeks = if first == last { "{first}" } else { "{first} to {last}" }
-  line = @add_line("[orders]\n{restaurant} | {@farm.crops[crop].name} | {weight} g | {weeks}")
+  _ = @add_line("[orders]\n# restaurant | crop | weight | weeks")
+  line = @add_line("{restaurant} | {@farm.crops[crop].name} | {weight} g | {weeks}")
   @farm.bookings.push(Booking { line, restaurant, crop, weight, first, last })
 }
 
@@ -97,6 +98,7 @@ pub fn random_file(seed: Int) -> FarmFile {
   // These are 2026-11-30 and 2027-11-29. Only the first year has a week 53.
   today = [20_787, 21_151][rng.below(2)] + 7 * rng.below(7)
   var file = FarmFile { text: "", farm: Farm {}, today }
+  _ = file.add_line("# A random farm")
   for name in ["grain spawn", "plug spawn"] { file.add_supply(edit rng, name, :spawn) }
   for name in ["straw", "sawdust"] { file.add_supply(edit rng, name, :substrate) }
   for name in ["oyster", "lion's mane", "enoki"] { file.add_crop(edit rng, name) }
