@@ -34,6 +34,7 @@
 - A plan that would run past the year 9999 is refused.
 - Unused stock is noted if it expires by the plan's last flush, or by the Monday of its last order
   or its first sheet if that's later.
+- A line of the file can end with LF, CR LF, CR or a Unicode line break (NEL, LS or PS).
 - A crop's flushes have to be listed from the earliest.
 - Weights go from 1 g to 10,000 kg, times up to 3,650 days, and counts of bags or blocks up to a
   million. A plan whose totals would overflow 64 bits stops with an error, and prints no sheet.

@@ -17,9 +17,18 @@ pub table Section | columns: Str                                         | min_c
 // It has as many cells as its section allows, and none is blank.
 pub data Row { section: Section, line: Int, cells: List<Text> }
 
+// An editor may show any of these as the end of a line, so a comment mustn't run on past one.
+const other_line_ends: [Str; 5] = ["\r\n", "\r", "\u{85}", "\u{2028}", "\u{2029}"]
+
+fn with_newlines(text: Str) -> Text {
+  var plain = Text(text)
+  for end in other_line_ends { plain = plain.replace(end, "\n") }
+  plain
+}
+
 pub fn split(text: Str) -> List<Row> {
   var rows = List<Row>(), current: Section? = none
-  for index, untrimmed in text.trim_prefix("\u{feff}").lines() {
+  for index, untrimmed in with_newlines(text).trim_prefix("\u{feff}").lines() {
     line = index + 1
     content = unicode.trim(untrimmed)
     if content.is_empty() or content.starts_with("#") { continue }
