@@ -96,3 +96,26 @@ test "spawn that's about to expire is started early, for its second flush" {
     recipes.replace("10 days", "30 days"),
   ) == ["2026-12-07 4 oyster"]
 }
+
+// A third flush comes five weeks after the first, and spawn takes six weeks to buy. One bag keeps.
+const three_flushes = recipes.replace("10 days", "42 days") + """
+  oyster | 58 days | 250 g
+  [stock]
+  sawdust      | 9 bags
+  oyster spawn | 2 bags | expires 2026-12-10
+  oyster spawn | 1 bag  | expires 2027-06-01
+  [orders]
+  Anna | oyster | 4 kg | 2027-W02
+  Bo   | oyster | 2 kg | 2027-W05
+
+  """
+
+// Bo's order needs the third flush of today's batch, whose second flush then covers Anna's.
+test "a batch isn't started if an early one's flush covers its order" {
+  expect batches_for("", three_flushes) == ["2026-12-07 8 oyster"]
+}
+
+test "the bag that such a batch would have taken goes to an order that needs it" {
+  expect batches_for("Cy | oyster | 4 kg | 2027-W03", three_flushes)
+    == ["2026-12-07 8 oyster", "2026-12-28 4 oyster"]
+}
