@@ -45,6 +45,17 @@ pub spec fn ordered(orders: [Order], crop: CropId, monday: Int) -> Int {
   orders.sum(each => if each.crop == crop and each.monday == monday { Int(each.weight) } else { 0 })
 }
 
+// With one block fewer in this batch, the week of one of its flushes would have less than is
+// ordered. `harvests` has all that's picked, from this batch too.
+pub spec fn is_needed(farm: Farm, batch: Batch, harvests: [Harvest], orders: [Order]) -> Bool {
+  recipe = farm.crops.get(Int(batch.crop)) else return false
+  any flush in recipe.flushes {
+    monday = batch.day + flush.days / 7 * 7
+    one_block = batch_yield(farm, Batch { ..batch, blocks: 1 }, batch.crop, monday)
+    picked(harvests, batch.crop, monday) - one_block < ordered(orders, batch.crop, monday)
+  }
+}
+
 pub fn of_batch(farm: Farm, batch: Batch) -> List<Harvest> {
   claim every crop: CropId, monday: Monday {
     picked(result, crop, monday) == batch_yield(farm, batch, crop, monday)

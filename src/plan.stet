@@ -2,7 +2,7 @@
 import ./calendar { Monday }
 import ./demand { Order }
 import ./farm { Batch, CropId, Farm, SupplyId }
-import ./harvests { Delivery, Harvest, grown, picked, promised }
+import ./harvests { Delivery, Harvest, grown, is_needed, picked, promised }
 import ./schedule { Obstacle }
 import ./stock { Source }
 
@@ -62,6 +62,9 @@ pub fn make(farm: Farm, today: Monday, orders: [Order]) -> Plan {
   claim every each in result.deliveries {
     if schedule.has_time(farm, today, each.order.crop, each.order.monday) { each.short == 0 }
   }
+
+  // No block is started that the orders could do without.
+  claim every batch in result.batches { is_needed(farm, batch, result.harvests, orders) }
 
   // A new batch has some blocks, and starts on a Monday that isn't past. No crop has two on one.
   claim every batch in result.batches {

@@ -46,6 +46,32 @@ fn random_farm(edit rng: random.Rng, max_lead_days: Size) -> Farm {
   farm
 }
 
+// Spawn is slow to come and its stock expires bit by bit, so blocks often start early for a later
+// flush. An ordinary random farm seldom has that.
+fn expiring_farm(edit rng: random.Rng) -> Farm {
+  var farm = random_farm(edit rng, 7)
+  for edit supply in farm.supplies {
+    if supply.kind is :substrate { continue }
+    supply.lead_days = 28 + rng.below(21)
+    supply.lots = List.filled_by(3, line => Lot {
+      line,
+      bags: rng.below(6),
+      expires: today + 1 + rng.below(7 + 7 * line),
+    })
+  }
+
+  for edit crop in farm.crops {
+    crop.flushes =
+      List.filled_by(3, at => Flush { days: 14 * at + rng.below(14), per_block: 1 + rng.below(4) })
+  }
+
+  farm
+}
+
+fn any_farm(edit rng: random.Rng) -> Farm {
+  if each(false, true) { expiring_farm(edit rng) } else { random_farm(edit rng, 30) }
+}
+
 fn random_orders(edit rng: random.Rng, farm: Farm) -> List<Order> {
   var orders = List<Order>()
   for week in 0..8 {
@@ -127,6 +153,17 @@ fn model_lacking(farm: Farm, batches: [Batch]) -> List<SupplyId> {
     .filter(id => not model_has_bags(farm, id, batches))
 }
 
+// Would each order get as much if this batch had one block fewer?
+fn has_spare_block(farm: Farm, orders: [Order], batches: [Batch], index: Int) -> Bool {
+  var fewer = copy batches
+  fewer[index].blocks -= 1
+  orders.all(order => {
+    due = orders.filter(each => each.crop == order.crop and each.monday == order.monday)
+    model_yield(farm, fewer, order.crop, order.monday)
+      >= min(due.sum(each => each.weight), model_yield(farm, batches, order.crop, order.monday))
+  })
+}
+
 // Adds one block at a time for each order, by the earliest flush that there are bags for.
 fn model_batches(farm: Farm, orders: [Order]) -> List<Batch> {
   var batches = List<Batch>()
@@ -154,9 +191,17 @@ test "the batches are those of a grower who adds one block at a time" (seed: Int
   expect make(farm, today, orders).batches == model_batches(farm, orders)
 }
 
+test "no block could be left out without an order getting less" (seed: Int) {
+  var rng = random.new(seed)
+  farm = any_farm(edit rng)
+  orders = random_orders(edit rng, farm)
+  batches = make(farm, today, orders).batches
+  for index in 0..batches.size { expect not has_spare_block(farm, orders, batches, index) }
+}
+
 test "no block could be added for a short order, and the reason that's given is true" (seed: Int) {
   var rng = random.new(seed)
-  farm = random_farm(edit rng, 30)
+  farm = any_farm(edit rng)
   plan = make(farm, today, random_orders(edit rng, farm))
   for shortage in plan.shortages {
     order = shortage.delivery.order
