@@ -18,15 +18,18 @@
 5. Every batch has all the spawn and substrate that it needs, rounded up to whole bags.
 6. The Mondays are seven days apart, so a fifty-third week loses no harvest and shifts no delivery.
 7. An order isn't marked short while there are time and bags to add another block for it.
+8. No block is started that the orders could do without.
 
 ## Other rules
 - A crop has at most one new batch on a Monday, and the batch may serve several orders.
 - If an order can only be partly covered, that part is still grown.
 - If there are no bags for an order's first-flush batch, the plan starts blocks earlier and counts
   on a later flush. Their earlier flushes may then be spare.
+- If such an early start makes other blocks needless, they're dropped, the latest first. Their bags
+  go to the short orders, in turn.
 - Each run shares scarce stock afresh. If the sheet was followed, next Monday's batches and
-  deliveries are the same, except after such an early start. Then a bag can pass to an order that's
-  ahead, and on rare occasions a later order that was covered is marked short.
+  deliveries are the same, unless today's batches have such an early start or the plan dropped
+  blocks. Then, on rare occasions, an order that was covered is marked short.
 - Purchases are ordered on Mondays, as late as they can be. Bags that arrive on a Monday can be used
   that day. They're less than a week old when they're used, so they're taken to be fresh.
 - Substrate may have an expiry date too, and it's treated like spawn's.

@@ -91,6 +91,8 @@ the sheets. They cover every run that gets that far.
   promised. An order is short only if all of its crop is promised in that week.
 - An order is never short if spawn and substrate that are bought on the first Monday would arrive in
   time for a batch whose first flush is in its week.
+- No block is started that the orders could do without: with one fewer in any new batch, some order
+  would get less.
 - A new batch starts on a Monday, and never before the first. A crop has at most one on a Monday.
 - Nothing is bought before the first Monday. Each purchase is made on the last Monday from which it
   arrives by its batch's inoculation day.
@@ -114,7 +116,7 @@ overflows, or if an index or a date is out of range. Those aren't all proved to 
 - All that's printed. src/audit.tests reads the sheets of random farms and follows them as the
   grower would: it buys, opens bags, picks and delivers, and compares that with her file.
 - What's grown for an order that can't wait for a purchase, that no block could be added for a
-  short order, and the reason that's given for it. Also that no more is grown than the orders call
-  for, who gets scarce stock or a scarce harvest, and that nothing is bought while a good bag stays
-  on the shelf. Those are tried on random farms, against slow models.
+  short order, and the reason that's given for it. Also who gets scarce stock or a scarce harvest,
+  that nothing is bought while a good bag stays on the shelf, and that the planning ends. Those are
+  tried on random farms, against slow models.
 - That next Monday's plan agrees with this one, apart from the exception in NOTES.md.

@@ -45,14 +45,17 @@ pub spec fn ordered(orders: [Order], crop: CropId, monday: Int) -> Int {
   orders.sum(each => if each.crop == crop and each.monday == monday { Int(each.weight) } else { 0 })
 }
 
-// With one block fewer in this batch, the week of one of its flushes would have less than is
-// ordered. `harvests` has all that's picked, from this batch too.
+// What one of the batch's blocks yields in a week.
+pub spec fn block_share(farm: Farm, batch: Batch, monday: Int) -> Int {
+  batch_yield(farm, Batch { ..batch, blocks: 1 }, batch.crop, monday)
+}
+
+// With one block fewer in this batch, some week would lose mushrooms and have less than is ordered.
+// `harvests` has all that's picked, from this batch too.
 pub spec fn is_needed(farm: Farm, batch: Batch, harvests: [Harvest], orders: [Order]) -> Bool {
-  recipe = farm.crops.get(Int(batch.crop)) else return false
-  any flush in recipe.flushes {
-    monday = batch.day + flush.days / 7 * 7
-    one_block = batch_yield(farm, Batch { ..batch, blocks: 1 }, batch.crop, monday)
-    picked(harvests, batch.crop, monday) - one_block < ordered(orders, batch.crop, monday)
+  any monday: Monday {
+    lost = block_share(farm, batch, monday)
+    lost > 0 and picked(harvests, batch.crop, monday) - lost < ordered(orders, batch.crop, monday)
   }
 }
 
@@ -97,6 +100,13 @@ pub fn Unsold.add(edit self, harvests: [Harvest]) {
 
   for harvest in harvests {
     @grams.get_or_insert((harvest.batch.crop, monday_of(harvest.day)), 0) += harvest.grams
+  }
+}
+
+// Takes back harvests that won't be grown after all. None of them may have been sold.
+pub fn Unsold.remove(edit self, harvests: [Harvest]) {
+  for harvest in harvests {
+    @grams.get_or_insert((harvest.batch.crop, monday_of(harvest.day)), 0) -= harvest.grams
   }
 }
 

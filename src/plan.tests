@@ -165,8 +165,7 @@ fn has_spare_block(farm: Farm, orders: [Order], batches: [Batch], index: Int) ->
 }
 
 // Adds one block at a time for each order, by the earliest flush that there are bags for.
-fn model_batches(farm: Farm, orders: [Order]) -> List<Batch> {
-  var batches = List<Batch>()
+fn topped_up(farm: Farm, orders: [Order], take batches: List<Batch>) -> List<Batch> {
   for index, order in orders {
     due = orders[..index + 1].filter(
       each => each.crop == order.crop and each.monday == order.monday
@@ -184,9 +183,32 @@ fn model_batches(farm: Farm, orders: [Order]) -> List<Batch> {
   batches.sorted_by(batch => (batch.day, batch.crop))
 }
 
-test "the batches are those of a grower who adds one block at a time" (seed: Int) {
+// After each week's orders, takes away one spare block at a time, from the latest, and tops up
+// again.
+fn model_batches(farm: Farm, orders: [Order]) -> List<Batch> {
+  var batches = List<Batch>()
+  for week in orders {
+    so_far = orders.filter(order => order.monday <= week.monday)
+    loop {
+      full = topped_up(farm, so_far, batches)
+      batches = full
+      for index in reverse 0..batches.size {
+        while batches[index].blocks > 0 and has_spare_block(farm, so_far, batches, index) {
+          batches[index].blocks -= 1
+        }
+      }
+
+      batches.retain(batch => batch.blocks > 0)
+      if batches == full { break }
+    }
+  }
+
+  batches
+}
+
+test "the batches are those of a grower who adds or drops one block at a time" (seed: Int) {
   var rng = random.new(seed)
-  farm = random_farm(edit rng, 30)
+  farm = any_farm(edit rng)
   orders = random_orders(edit rng, farm)
   expect make(farm, today, orders).batches == model_batches(farm, orders)
 }
@@ -278,6 +300,9 @@ test "next Monday's plan keeps this one's promises, if the sheet was followed" (
 
   // Such a batch can shrink others, and then scarce stock is shared differently. See NOTES.md.
   if starts_early_for_a_later_flush(farm, orders, plan) { return }
+
+  // So can one that starts in another week, if it has made this plan drop blocks and buy less.
+  if plan.batches != topped_up(farm, orders, []) { return }
   later = plan.deliveries.filter(each => each.order.monday > today)
   next = make(after_first_monday(farm, plan), today + 7, later.map(each => each.order))
   expect next.deliveries == later

@@ -4,7 +4,7 @@ part proofs/schedule, proofs/yields
 import ./calendar { Monday }
 import ./demand { Order }
 import ./farm { Batch, Blocks, Crop, CropId, Farm, Flush, SupplyId }
-import ./harvests { Harvest, Unsold, batch_yield, grown, ordered, picked }
+import ./harvests { Harvest, Unsold, batch_yield, block_share, grown, ordered, picked }
 import ./stock
 import ./weights { Grams }
 
@@ -63,47 +63,186 @@ pub fn for_orders(farm: Farm, today: Monday, expected: [Harvest], orders: [Order
     }
   }
 
-  var schedule = Schedule { today, blocks: Map() }, unsold = Unsold.new()
-  unsold.add(expected)
-  proof nothing_needs_no_bags(farm, schedule)
-  for at, order in orders {
-    invariant every id: CropId, week: Monday {
-      if has_time(farm, today, id, week) {
-        unsold.left(id, week) + ordered(orders[..at], id, week)
-          == picked(expected, id, week) + grown(farm, schedule.listed(), id, week)
-      }
+  // And no block is grown that they could do without.
+  claim every batch in result.listed() {
+    any week: Monday {
+      lost = block_share(farm, batch, week)
+      total = picked(expected, batch.crop, week) + grown(farm, result.listed(), batch.crop, week)
+      lost > 0 and total - lost < ordered(orders, batch.crop, week)
     }
-
-    invariant schedule.today == today and schedule.has_all_bags(farm)
-
-    crop = farm.crops[order.crop]
-
-    // A later flush needs an earlier start, which helps if stock is about to expire.
-    for tried, flush in crop.flushes {
-      invariant every id: CropId, week: Monday {
-        if has_time(farm, today, id, week) {
-          unsold.left(id, week) + ordered(orders[..at], id, week)
-            == picked(expected, id, week) + grown(farm, schedule.listed(), id, week)
-        }
-      }
-
-      invariant if tried > 0 and has_time(farm, today, order.crop, order.monday) {
-        unsold.left(order.crop, order.monday) >= order.weight
-      }
-
-      shortfall = order.weight - unsold.left(order.crop, order.monday)
-      monday = start_for(order, flush)
-      if shortfall <= 0 or monday < today { break }
-      wanted = shortfall.ceil_div(yield_in_week_of(crop, flush))
-      blocks = schedule.add_up_to(farm, order.crop, monday, wanted)
-      proof yields_in_week(farm, order, flush, Batch { crop: order.crop, blocks, day: monday })
-      unsold.add(harvests.of_batch(farm, Batch { crop: order.crop, blocks, day: monday }))
-    }
-
-    _ = unsold.sell(order)
   }
 
-  schedule
+  var draft = Draft.new(farm, today, expected, []), has_early_start = false
+  for at, order in orders {
+    invariant draft.is_for(farm, today, expected, orders[..at])
+
+    if draft.serve(farm, order) { has_early_start = true }
+
+    // An early start has other flushes, which may do the work of blocks that were added before it.
+    if has_early_start and orders.get(at + 1)?.monday != order.monday {
+      draft.drop_spare_blocks(farm, expected, orders[..at + 1])
+      has_early_start = false
+    }
+  }
+
+  // With this, the claim doesn't rest on early starts being the only source of spare blocks.
+  draft.drop_spare_blocks(farm, expected, orders)
+  draft.schedule
+}
+
+// A schedule for the orders so far, and the mushrooms that they leave over.
+type Draft { schedule: Schedule, unsold: Unsold }
+
+// What has been sold of a crop in a week, less what the growing batches yield in it.
+spec fn Draft.sold(self, farm: Farm, id: CropId, week: Monday) -> Int {
+  grown(farm, @schedule.listed(), id, week) - @unsold.left(id, week)
+}
+
+// No more is sold than these orders ask for, and no less wherever there's time.
+spec fn Draft.is_for(self, farm: Farm, today: Int, expected: [Harvest], orders: [Order]) -> Bool {
+  @schedule.today == today and @schedule.has_all_bags(farm) and every id: CropId, week: Monday {
+    sold = picked(expected, id, week) + @sold(farm, id, week)
+    sold <= ordered(orders, id, week)
+      and (sold == ordered(orders, id, week) or not has_time(farm, today, id, week))
+  }
+}
+
+// Begins with these batches, and no orders.
+fn Draft.new(farm: Farm, today: Monday, expected: [Harvest], batches: [Batch]) -> Draft {
+  claim result.is_for(farm, today, expected, [])
+
+  var draft = Draft { schedule: Schedule { today, blocks: Map() }, unsold: Unsold.new() }
+  draft.unsold.add(expected)
+  proof nothing_needs_no_bags(farm, draft.schedule)
+  for batch in batches {
+    invariant draft.is_for(farm, today, expected, [])
+
+    _ = draft.add_up_to(farm, batch.crop, batch.day, batch.blocks)
+  }
+
+  draft
+}
+
+fn Draft.add_up_to(edit self, farm: Farm, crop: CropId, monday: Monday, wanted: Blocks) -> Blocks {
+  proved require @schedule.has_all_bags(farm)
+  claim @schedule.today == (old @schedule).today and @schedule.has_all_bags(farm)
+  claim if can_buy_both(farm, crop, @schedule.today, monday) { result == wanted }
+  claim every id: CropId, week: Monday {
+    more = batch_yield(farm, Batch { crop, blocks: result, day: monday }, id, week)
+    @unsold.left(id, week) == (old @unsold).left(id, week) + more
+      and grown(farm, @schedule.listed(), id, week)
+        == grown(farm, (old @schedule).listed(), id, week) + more
+  }
+
+  blocks = @schedule.add_up_to(farm, crop, monday, wanted)
+  @unsold.add(harvests.of_batch(farm, Batch { crop, blocks, day: monday }))
+  blocks
+}
+
+// Adds the blocks that the order needs, as far as there are bags. Returns true if some of them
+// start early, for a later flush.
+fn Draft.serve(edit self, farm: Farm, order: Order) -> Bool {
+  proved require @schedule.has_all_bags(farm)
+  claim @schedule.today == (old @schedule).today and @schedule.has_all_bags(farm)
+  claim every id: CropId, week: Monday {
+    sold = @sold(farm, id, week) - (old self).sold(farm, id, week)
+    sold <= ordered([order], id, week)
+      and (sold == ordered([order], id, week) or not has_time(farm, @schedule.today, id, week))
+  }
+
+  crop = farm.crops[order.crop]
+  var starts_early = false
+
+  // A later flush needs an earlier start, which helps if stock is about to expire.
+  for tried, flush in crop.flushes {
+    invariant @schedule.today == (old @schedule).today and @schedule.has_all_bags(farm)
+    invariant every id: CropId, week: Monday {
+      @sold(farm, id, week) == (old self).sold(farm, id, week)
+    }
+
+    invariant if tried > 0 and has_time(farm, @schedule.today, order.crop, order.monday) {
+      @unsold.left(order.crop, order.monday) >= order.weight
+    }
+
+    shortfall = order.weight - @unsold.left(order.crop, order.monday)
+    monday = start_for(order, flush)
+    if shortfall <= 0 or monday < @schedule.today { break }
+    wanted = shortfall.ceil_div(yield_in_week_of(crop, flush))
+    blocks = @add_up_to(farm, order.crop, monday, wanted)
+    proof yields_in_week(farm, order, flush, Batch { crop: order.crop, blocks, day: monday })
+    if tried > 0 and blocks > 0 { starts_early = true }
+  }
+
+  _ = @unsold.sell(order)
+  starts_early
+}
+
+// Leaves out the blocks that none of the orders needs, and offers their bags to those that are
+// short. No order gets less, and another round is only needed if one got more, so this ends.
+fn Draft.drop_spare_blocks(edit self, farm: Farm, expected: [Harvest], served: [Order]) {
+  proved require @is_for(farm, @schedule.today, expected, served)
+  claim @is_for(farm, (old @schedule).today, expected, served)
+  claim every batch in @schedule.listed() { has_no_spare_block(farm, @unsold, batch) }
+
+  today = @schedule.today
+  while @smaller_batches(farm) is some(batches) {
+    invariant @is_for(farm, today, expected, served)
+
+    self = Draft.new(farm, today, expected, batches)
+    for at, order in served {
+      invariant @is_for(farm, today, expected, served[..at])
+
+      _ = @serve(farm, order)
+    }
+  }
+}
+
+// Returns the batches without their spare blocks, or none if there aren't any. The latest blocks go
+// first, since the early ones use the stock that would otherwise expire.
+fn Draft.smaller_batches(self, farm: Farm) -> List<Batch>? {
+  claim if result is none {
+    every batch in @schedule.listed() { has_no_spare_block(farm, @unsold, batch) }
+  }
+
+  var batches = @schedule.batches(), unsold = copy @unsold, is_smaller = false
+  spec all = batches
+  for at in reverse 0..batches.size {
+    invariant batches.size == all.size
+    invariant is_smaller or (identical(unsold, @unsold) and batches == all)
+    invariant is_smaller or every batch in all[at..] { has_no_spare_block(farm, @unsold, batch) }
+
+    spare = Batch { ..batches[at], blocks: spare_blocks(farm, unsold, batches[at]) }
+    if spare.blocks == 0 { continue }
+    unsold.remove(harvests.of_batch(farm, spare))
+    batches[at].blocks -= spare.blocks
+    is_smaller = true
+  }
+
+  if is_smaller { batches } else { none }
+}
+
+spec fn has_no_spare_block(farm: Farm, unsold: Unsold, batch: Batch) -> Bool {
+  any week: Monday {
+    unsold.left(batch.crop, week) < block_share(farm, batch, week)
+  }
+}
+
+// Counts the batch's blocks whose every flush is unsold.
+fn spare_blocks(farm: Farm, unsold: Unsold, batch: Batch) -> Blocks {
+  claim if result == 0 and batch.blocks > 0 { has_no_spare_block(farm, unsold, batch) }
+
+  crop = farm.crops[batch.crop]
+  var spare = batch.blocks
+  for flush in crop.flushes {
+    invariant if spare == 0 and batch.blocks > 0 { has_no_spare_block(farm, unsold, batch) }
+
+    week: Monday = batch.day + flush.days / 7 * 7
+    proof yield_is_per_block(farm, Batch { ..batch, blocks: 1 }, batch.crop, week)
+    prove block_share(farm, batch, week) == week_yield(crop.flushes, flush.days / 7)
+    spare = min(spare, unsold.left(batch.crop, week) / yield_in_week_of(crop, flush))
+  }
+
+  spare
 }
 
 // Returns the Monday on which to inoculate, for this flush to come in the order's week.
