@@ -73,6 +73,15 @@ test "a comment ends at a carriage return, and doesn't hide the orders after it"
 
 expect mistake_in("sawdust | 3 bags") == "1: expected a heading, such as [supplies]"
 
+test "a time is only ever in days" {
+  time = each("2", "2 hours", "2 weeks", "1 month", "2 months", "1 year", "1.5 days", "-2 days")
+  row = each(
+    "[supplies]\nstraw | substrate | 1 kg | {time} | X",
+    "[flushes]\nshiitake | {time} | 1 kg",
+  )
+  expect mistake_in(recipes + row).starts_with("13: expected a time such as 10 days")
+}
+
 test "a mistake is reported with its line" {
   (rows, message) = each(
     ("\n[stok]", "[stok] isn't one of the headings"),
