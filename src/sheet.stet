@@ -18,6 +18,12 @@ pub fn render(farm: Farm, demand: Demand, plan: Plan, max_weeks: Int?) -> Text {
   proved require plan.deliveries.map(each => each.order) == demand.orders
   proved require plan.has_all_sources(farm)
 
+  // Anything that it started or bought before the first sheet would never be printed.
+  proved require every batch in plan.batches { batch.day >= demand.today }
+  proved require every each in plan.allotments {
+    stock.is_sound(farm, each.supply, demand.today, plan.batches, each.sources)
+  }
+
   weeks = demand.calendar.weeks_holding(demand.today, last_day(demand, plan))
   var text = "Buying plan from {title(weeks[0])}\n\n{summary(farm, demand, plan)}"
 
