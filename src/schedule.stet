@@ -115,8 +115,6 @@ fn Draft.new(farm: Farm, today: Monday, expected: [Harvest], batches: [Batch]) -
   draft.unsold.add(expected)
   proof nothing_needs_no_bags(farm, draft.schedule)
   for batch in batches {
-    invariant draft.is_for(farm, today, expected, [])
-
     _ = draft.add_up_to(farm, batch.crop, batch.day, batch.blocks)
   }
 
@@ -186,8 +184,6 @@ fn Draft.drop_spare_blocks(edit self, farm: Farm, expected: [Harvest], served: [
 
   today = @schedule.today
   while @smaller_batches(farm) is some(batches) {
-    invariant @is_for(farm, today, expected, served)
-
     self = Draft.new(farm, today, expected, batches)
     for at, order in served {
       invariant @is_for(farm, today, expected, served[..at])
@@ -207,7 +203,6 @@ fn Draft.smaller_batches(self, farm: Farm) -> List<Batch>? {
   var batches = @schedule.batches(), unsold = copy @unsold, is_smaller = false
   spec all = batches
   for at in reverse 0..batches.size {
-    invariant batches.size == all.size
     invariant is_smaller or (identical(unsold, @unsold) and batches == all)
     invariant is_smaller or every batch in all[at..] { has_no_spare_block(farm, @unsold, batch) }
 
@@ -234,11 +229,7 @@ fn spare_blocks(farm: Farm, unsold: Unsold, batch: Batch) -> Blocks {
   crop = farm.crops[batch.crop]
   var spare = batch.blocks
   for flush in crop.flushes {
-    invariant if spare == 0 and batch.blocks > 0 { has_no_spare_block(farm, unsold, batch) }
-
     week: Monday = batch.day + flush.days / 7 * 7
-    proof yield_is_per_block(farm, Batch { ..batch, blocks: 1 }, batch.crop, week)
-    prove block_share(farm, batch, week) == week_yield(crop.flushes, flush.days / 7)
     spare = min(spare, unsold.left(batch.crop, week) / yield_in_week_of(crop, flush))
   }
 

@@ -73,6 +73,8 @@ proof fn lists_agree(
     b.filter(batch => stock.needs_stock(farm, id, today, batch)),
     (x, y) => comes_before(x, y),
   )
+
+  // Each list has its bags just if its early batches do, and those are the same in both.
   stock.only_early_batches_can_lack(farm, id, today, a)
   stock.only_early_batches_can_lack(farm, id, today, b)
 }
