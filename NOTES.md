@@ -7,6 +7,19 @@
   from Monday to Sunday serves that week's orders, and none is kept for the next week.
 - **Is the rest of an opened bag used later?** We read "no bag gets used twice" strictly. A bag of
   spawn or substrate goes to one batch, and what's left in it isn't counted again.
+- **Should an order that was covered last Monday keep its bags?** The file has no record of
+  promises, so each run shares scarce stock afresh, and on rare occasions such an order turns short
+  (see below). To prevent that, the file would have to list the batches that are planned.
+- **Should the plan search for the best use of scarce stock?** It gives each order the earliest
+  flush that it can. So one order's first flush can take the only bag, and leave a later order
+  short, where starting that bag sooner would have covered both from its second and third flushes.
+- **Can a name begin with `#`?** Today a row for "#1 Wok" is a comment, so its order is left out
+  with no warning. Refusing such rows would also refuse some that were commented out on purpose.
+- **Should `--from` refuse a week that's past?** We take that week as the present, so that the
+  sample and old files can be run. Its sheets then say to buy on days that have gone by, with no
+  warning.
+- **May a growing batch be dated after today?** Any day up to the first sheet's Sunday is accepted,
+  and its bags are taken to be out of `[stock]` already. If they aren't, they're counted again.
 
 ## Rules that must always hold
 1. Every order is either covered by mushrooms picked in its week, or plainly marked short. No
@@ -34,7 +47,7 @@
   that day. They're less than a week old when they're used, so they're taken to be fresh.
 - Substrate may have an expiry date too, and it's treated like spawn's.
 - A growing batch whose date is after the plan's first week is refused.
-- A plan that would run past the year 9999 is refused.
+- A plan that could run past the year 9999 is refused.
 - Unused stock is noted if it expires by the plan's last flush, or by the Monday of its last order
   or its first sheet if that's later.
 - A line of the file can end with LF, CR LF, CR or a Unicode line break (NEL, LS or PS).

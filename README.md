@@ -35,8 +35,8 @@ example begins like this:
         chopped straw      16.5 kg    2 bags from stock (line 31)
 
 It exits with 0 when it prints a plan, even one with short orders. It exits with 1 for a mistake on
-a line of the file, 2 for a wrong option or a file that can't be read, and 3 if Python's dates fail
-their check.
+a line of the file, 2 for a wrong option, a file that can't be read or output that can't be written,
+3 if Python's dates fail their check, and 101 if a total overflows.
 
 ## The farm file
 Start from [sample-farm.txt](sample-farm.txt). Sections can come in any order, capitals in names
