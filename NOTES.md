@@ -1,25 +1,11 @@
 # Notes
 
 ## Open questions
-- **Can spawn be used on its expiry date?** We take the safer reading, that it can't: spawn that
-  expires on a Monday doesn't count for that Monday's batches.
-- **On which day of its week is an order due?** The spec only has weekly orders. So any harvest
-  from Monday to Sunday serves that week's orders, and none is kept for the next week.
-- **Is the rest of an opened bag used later?** We read "no bag gets used twice" strictly. A bag of
-  spawn or substrate goes to one batch, and what's left in it isn't counted again.
 - **Should an order that was covered last Monday keep its bags?** The file has no record of
   promises, so each run shares scarce stock afresh, and on rare occasions such an order turns short
   (see below). To prevent that, the file would have to list the batches that are planned.
-- **Should the plan search for the best use of scarce stock?** It gives each order the earliest
-  flush that it can. So one order's first flush can take the only bag, and leave a later order
-  short, where starting that bag sooner would have covered both from its second and third flushes.
 - **Can a name begin with `#`?** Today a row for "#1 Wok" is a comment, so its order is left out
   with no warning. Refusing such rows would also refuse some that were commented out on purpose.
-- **Should `--from` refuse a week that's past?** We take that week as the present, so that the
-  sample and old files can be run. Its sheets then say to buy on days that have gone by, with no
-  warning.
-- **May a growing batch be dated after today?** Any day up to the first sheet's Sunday is accepted,
-  and its bags are taken to be out of `[stock]` already. If they aren't, they're counted again.
 
 ## Rules that must always hold
 1. Every order is either covered by mushrooms picked in its week, or plainly marked short. No
@@ -34,6 +20,12 @@
 8. No block is started that the orders could do without.
 
 ## Other rules
+- Spawn can't be used on its expiry date.
+- Any harvest from Monday to Sunday serves that week's orders, and none is kept for the next week.
+- A bag of spawn or substrate goes to one batch, and the rest of an opened bag isn't used.
+- Each order gets the earliest flush that it can. The plan doesn't search for the best use of scarce
+  stock, so one order may take a bag that would have covered two if it had been started sooner.
+- `--from` may name a week that's past, which is then taken as the present, with no warning.
 - A crop has at most one new batch on a Monday, and the batch may serve several orders.
 - If an order can only be partly covered, that part is still grown.
 - If there are no bags for an order's first-flush batch, the plan starts blocks earlier and counts
@@ -46,7 +38,7 @@
 - Purchases are ordered on Mondays, as late as they can be. Bags that arrive on a Monday can be used
   that day. They're less than a week old when they're used, so they're taken to be fresh.
 - Substrate may have an expiry date too, and it's treated like spawn's.
-- A growing batch whose date is after the plan's first week is refused.
+- A growing batch may be dated up to the first sheet's Sunday. A later one is refused.
 - A plan that could run past the year 9999 is refused.
 - Unused stock is noted if it expires by the plan's last flush, or by the Monday of its last order
   or its first sheet if that's later.

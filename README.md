@@ -72,6 +72,8 @@ don't matter, and a line that begins with `#` is a comment. Weeks are ISO 8601 w
 
 The program never changes the file. After you follow a Monday's sheet, take the opened bags out of
 `[stock]`, add what you bought with its `arrives` date, and add the new batches to `[growing]`.
+Once a batch is under `[growing]`, its bags must be out of `[stock]`, even if it's dated later this
+week. Otherwise they're counted twice.
 
 **When stock or a harvest is scarce,** the order that's due first gets it, and within a week, the
 one that's listed first. An order that can wait for a purchase leaves the stock to one that can't.
