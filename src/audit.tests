@@ -7,13 +7,17 @@ import ./farm { Batch, Crop, CropId, Farm, Supply }
 import ./farm_file
 import ./helpers { day }
 import ./plan
-import ./random_files { FarmFile, random_file, week_of }
+import ./random_files { FarmFile, random_file, scarce_file, week_of }
 import ./sheet
 
 fn print_plan(file: FarmFile, max_weeks: Int? = none) -> Text {
   farm = farm_file.parse(file.text)
   wanted = demand.starting_in(farm, week_of(file.today))
   sheet.render(farm, wanted, plan.make(farm, wanted.today, wanted.orders), max_weeks)
+}
+
+fn any_file(seed: Int) -> FarmFile {
+  if each(false, true) { scarce_file(seed) } else { random_file(seed) }
 }
 
 data Row { heading: Text, cells: List<Text> }
@@ -205,7 +209,69 @@ fn open_bags(edit shelf: List<Pile>, supply: Supply, grams: Int, monday: Day, ce
   expect (opened - 1) * supply.bag < grams <= opened * supply.bag
 }
 
-fn expected_notes(file: FarmFile, shelf: [Pile], until: Day) -> List<Text> {
+// Edits the file as README.md says to, once the first sheet has been followed.
+fn next_mondays_file(file: FarmFile, first: Page) -> FarmFile {
+  var lines = file.text.lines().map(line => Text(line))
+  for cells in first.under("Inoculate") {
+    for part in cells[2].split_text(", ") {
+      (_, some(line)) = part.trim_suffix(")").cut_text("from stock (line ") else continue
+      var row = lines[number(line) - 1].split_text(" | ").map(cell => Text(cell))
+      row[1] = bags(number(row[1]) - number(part))
+      lines[number(line) - 1] = row.join(" | ")
+    }
+  }
+
+  lines.push("[stock]")
+  for cells in first.under("Buy") {
+    pile = buy(file.farm, file.today, cells)
+    if pile.good_from == file.today { continue }
+    arrives = cells[3].cut(',').0
+    lines.push("{pile.supply} | {bags(pile.bags)} | {arrives} | expires 9999-12-31")
+  }
+
+  lines.push("[growing]")
+  for rows in first.under("Inoculate").chunks(3) {
+    lines.push("{rows[0][0]} | {rows[0][1]} | {date(file.today)}")
+  }
+
+  text = lines.join("\n")
+  FarmFile { text, farm: farm_file.parse(text), today: file.today + 7 }
+}
+
+// Reads the grams to send from a row under Deliver.
+fn to_send(cells: [Text]) -> Int {
+  weight = if cells[3] == "covered" { cells[2][..] } else { cells[3].cut_text("send ").1 else "" }
+  (whole, fraction) = weight.trim_suffix(" kg").cut('.')
+  1000 * number(whole) + number((fraction else "").pad_end(3, '0'))
+}
+
+// Runs the program again a week later, and compares the two printouts' deliveries.
+fn risk_notes(file: FarmFile, printout: Printout) -> List<Text> {
+  next = read_plan(next_mondays_file(file, printout.weeks[0]))
+  var notes = List<Text>()
+  for week, page in printout.weeks[1..] {
+    for index, promised in page.under("Deliver") {
+      later = next.weeks[week].under("Deliver")[index]
+      expect later[..3] == promised[..3]
+      if to_send(later) >= to_send(promised) { continue }
+      notes.push(
+        "At risk: {week_of(page.monday)}, {promised[0]}, {promised[1]}. "
+          + "A new plan next Monday would send {kg(to_send(later))}, not {kg(to_send(promised))}."
+      )
+    }
+  }
+
+  notes
+}
+
+test "just the orders that next Monday's plan would send less are marked at risk" (seed: Int) {
+  file = any_file(seed)
+  printout = read_plan(file)
+  notes = printout.summary.under("Notes").map(cells => cells[0])
+  expect notes.filter(note => note.starts_with("At risk")) == risk_notes(file, printout)
+}
+
+fn other_notes(file: FarmFile, shelf: [Pile], until: Day) -> List<Text> {
   var notes = List<Text>()
   past = file.farm.bookings.filter(each => each.first < week_of(file.today))
   if not past.is_empty() {
@@ -227,7 +293,7 @@ fn expected_notes(file: FarmFile, shelf: [Pile], until: Day) -> List<Text> {
 test "a grower who buys what the sheets say has just the bags that they tell her to open" (
   seed: Int,
 ) {
-  file = random_file(seed)
+  file = any_file(seed)
   farm = file.farm
   printout = read_plan(file)
   var shelf = farm.supplies.flat_map(supply => stock_piles(supply))
@@ -252,7 +318,7 @@ test "a grower who buys what the sheets say has just the bags that they tell her
 
   expect shelf.all(pile => pile.bags == 0 or pile.origin.starts_with("from stock"))
   expect printout.summary.under("Notes").map(cells => cells[0])
-    == expected_notes(file, shelf, last_day(file, printout))
+    == risk_notes(file, printout) + other_notes(file, shelf, last_day(file, printout))
 }
 
 // plan.tests judges the reasons themselves, against a slow model.
@@ -279,7 +345,7 @@ test "each short order is printed with the plan's whole reason" (seed: Int) {
 }
 
 test "asking for fewer weeks only leaves off the later sheets" (seed: Int) {
-  file = random_file(seed)
+  file = any_file(seed)
   count = each(1, 3)
   pages = print_plan(file).split_text("\n===").map(page => Text(page))
   expect print_plan(file, count) == pages.first_items(count + 1).join("\n===")

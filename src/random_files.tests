@@ -5,6 +5,7 @@ import ./calendar { Day, WeekNumber }
 import ./farm {
   Batch, Booking, Crop, CropId, Farm, Flush, Growing, Ingredient, Kind, Lot, Supply, SupplyId,
 }
+import ./farm_file
 
 // `today` is the Monday to plan from.
 pub data FarmFile { text: Text, farm: Farm, today: Day }
@@ -105,4 +106,51 @@ pub fn random_file(seed: Int) -> FarmFile {
   for _ in 0..rng.below(4) { file.add_growing(edit rng) }
   for _ in 0..rng.below(9) { file.add_booking(edit rng) }
   file
+}
+
+// Spawn is slow to come, most of it is about to expire, and the orders are close together. So
+// blocks start early or are dropped, and next Monday's plan often shares the stock differently. A
+// `random_file` hardly ever has that.
+pub fn scarce_file(seed: Int) -> FarmFile {
+  var rng = random.new(seed)
+  today = 20_787 + 7 * rng.below(7)
+  var orders = List<Text>(), text = """
+    [supplies]
+    straw | substrate | 10 kg | {days_up_to(edit rng, 2)} days | Mill
+    [stock]
+    straw | {2 + rng.below(12)} bags
+
+    """
+  for crop in ["oyster", "enoki"] {
+    first = 2 + rng.below(3)
+    second = first + 1 + rng.below(2)
+    third = second + 1 + rng.below(2)
+    text.add("""
+      [supplies]
+      {crop} spawn | spawn | 1 kg | {35 + days_up_to(edit rng, 2)} days | Shop
+      [stock]
+      {crop} spawn | {4 + rng.below(3)} bags | expires {date(today + 1 + rng.below(10))}
+      {crop} spawn | {1 + rng.below(3)} bags | expires {date(today + 36 + rng.below(21))}
+      [crops]
+      {crop} | {crop} spawn | 250 g | straw | 1 kg
+      [flushes]
+      {crop} | {7 * first + rng.below(7)} days | {200 + 100 * rng.below(4)} g
+      {crop} | {7 * second + rng.below(7)} days | {400 + 100 * rng.below(4)} g
+      {crop} | {7 * third + rng.below(7)} days | {100 + 100 * rng.below(2)} g
+      [growing]
+      {crop} | {rng.below(3)} blocks | {date(today + 6 - rng.below(35))}
+
+      """)
+
+    // Two orders are often alike in all but their row.
+    for week in [0, third - 2, third - 2, third, third] {
+      restaurant = ["Chez Anna", "Bo"][rng.below(2)]
+      monday = today + 7 * (week + rng.below(2))
+      orders.push("{restaurant} | {crop} | {2 + rng.below(5)} kg | {week_of(monday)}\n")
+    }
+  }
+
+  rng.shuffle(edit orders)
+  text.add("[orders]\n{orders.join("")}")
+  FarmFile { text, farm: farm_file.parse(text), today }
 }
