@@ -1,9 +1,6 @@
 # Notes
 
 ## Open questions
-- **Should an order that was covered last Monday keep its bags?** The file has no record of
-  promises, so each run shares scarce stock afresh, and on rare occasions such an order turns short
-  (see below). To prevent that, the file would have to list the batches that are planned.
 - **Can a name begin with `#`?** Today a row for "#1 Wok" is a comment, so its order is left out
   with no warning. Refusing such rows would also refuse some that were commented out on purpose.
 
@@ -18,6 +15,10 @@
 6. The Mondays are seven days apart, so a fifty-third week loses no harvest and shifts no delivery.
 7. An order isn't marked short while there are time and bags to add another block for it.
 8. No block is started that the orders could do without.
+9. If I follow the first sheet and change nothing else, next Monday's plan sends each order at least
+   as much as today's, unless today's marked it at risk. No kind of plan is excepted.
+10. An order is marked at risk only if it really would get less, and the weights in its note are
+    right.
 
 ## Other rules
 - Spawn can't be used on its expiry date.
@@ -34,7 +35,8 @@
   go to the short orders, in turn.
 - Each run shares scarce stock afresh. If the sheet was followed, next Monday's batches and
   deliveries are the same, unless today's batches have such an early start or the plan dropped
-  blocks. Then, on rare occasions, an order that was covered is marked short.
+  blocks. Then, on rare occasions, an order gets less, and today's plan marks it at risk.
+- The orders at risk come ahead of the other notes, by week and then in the file's order.
 - Purchases are ordered on Mondays, as late as they can be. Bags that arrive on a Monday can be used
   that day. They're less than a week old when they're used, so they're taken to be fresh.
 - Substrate may have an expiry date too, and it's treated like spawn's.

@@ -79,6 +79,17 @@ week. Otherwise they're counted twice.
 one that's listed first. An order that can wait for a purchase leaves the stock to one that can't.
 The bags that expire first are used first. [NOTES.md](NOTES.md) has the finer rules.
 
+**An order is at risk** if it's due after the first week, and next Monday's plan would send it less
+than this one does. That can happen because each run shares scarce stock afresh. Every such order
+has a line under Notes, whatever `--weeks` says:
+
+    At risk: 2027-W09, Chez Anna, oyster. A new plan next Monday would send 0.8 kg, not 3 kg.
+
+**If you see that note, keep to today's sheets.** Print them all, without `--weeks`, and follow them
+in place of a new plan. They still send what they promise. The note looks one week ahead. It
+supposes that you follow the first sheet and change nothing else, and that what you buy today
+arrives on time and doesn't expire.
+
 ## How sure it is
 The proofs begin with the farm as it was read from the file, and end with the plan that's handed to
 the sheets. They cover every run that gets that far.
@@ -121,4 +132,6 @@ overflows, or if an index or a date is out of range. Those aren't all proved to 
   short order, and the reason that's given for it. Also who gets scarce stock or a scarce harvest,
   that nothing is bought while a good bag stays on the shelf, and that the planning ends. Those are
   tried on random farms, against slow models.
-- That next Monday's plan agrees with this one, apart from the exception in NOTES.md.
+- The notes on orders at risk. src/audit.tests follows the first sheet, edits the file, runs the
+  program a week later and compares every delivery, for every kind of plan.
+- That next Monday's plan is the same as this one, apart from the exception in NOTES.md.

@@ -29,7 +29,10 @@ pub data Supply {
 }
 
 // Unopened bags that are on hand, or that are already ordered if `arrives` is given.
-pub data Lot { line: Int, bags: Count, expires: Day? = none, arrives: Day? = none }
+pub data Lot { line: Int, bags: Bags, expires: Day? = none, arrives: Day? = none }
+
+// A purchase can be of more bags than a row of the file may have.
+pub type Bags = Int where it >= 0
 
 // A crop is grown in blocks, which are all made to one recipe.
 pub data Crop { name: Text, spawn: Ingredient, substrate: Ingredient, flushes: Flushes }

@@ -2,6 +2,7 @@
 // a time. The models call none of the planner's code.
 import random
 import ./farm { Crop, Flush, Growing, Ingredient, Kind, Lot, Supply }
+import ./risk { Risk }
 
 const today: Monday = 20_808  // This is 2026-12-21, so the plans run through week 53.
 
@@ -292,7 +293,22 @@ fn starts_early_for_a_later_flush(farm: Farm, orders: [Order], plan: Plan) -> Bo
   false
 }
 
-test "next Monday's plan keeps this one's promises, if the sheet was followed" (seed: Int) {
+test "next Monday's plan keeps this one's promises, but for those at risk" (seed: Int) {
+  var rng = random.new(seed)
+  farm = any_farm(edit rng)
+  plan = make(farm, today, random_orders(edit rng, farm))
+  later = plan.deliveries.filter(each => each.order.monday > today)
+  next = make(after_first_monday(farm, plan), today + 7, later.map(each => each.order))
+  var broken = List<Risk>()
+  for index, promise in later {
+    next_covered = next.deliveries[index].covered
+    if next_covered < promise.covered { broken.push(Risk { promise, next_covered }) }
+  }
+
+  expect risk.find(farm, today, plan) == broken
+}
+
+test "with no early start today and no dropped block, next Monday's plan is the same" (seed: Int) {
   var rng = random.new(seed)
   farm = random_farm(edit rng, 30)
   orders = random_orders(edit rng, farm)

@@ -1,18 +1,19 @@
 // Lays out a plan as the grower's weekly sheets, with every short order listed above them.
 import time
 import unicode
-import ./calendar { Day, Monday, Week, monday_of }
-import ./demand { Demand }
+import ./calendar { Day, Monday, Week, WeekNumber, monday_of }
+import ./demand { Demand, Order }
 import ./farm { Batch, CropId, Farm, Supply, SupplyId }
 import ./harvests { Delivery, Harvest }
 import ./plan { Plan, Shortage, out_of_reach }
+import ./risk { Risk }
 import ./stock { Source }
 import ./weights { kg }
 
 // The rows of a table, each with its cells.
 type Rows = List<List<Text>>
 
-// `max_weeks` limits the weekly sheets. The short orders are always listed in full.
+// `max_weeks` limits the weekly sheets. The short orders and the notes are always listed in full.
 pub fn render(farm: Farm, demand: Demand, plan: Plan, max_weeks: Int?) -> Text {
   // The plan is one for these orders, and has what `batch_rows` looks up.
   proved require plan.deliveries.map(each => each.order) == demand.orders
@@ -79,7 +80,9 @@ fn summary(farm: Farm, demand: Demand, plan: Plan) -> Text {
     )
   }
 
-  notes = past_order_notes(demand) + expiry_notes(farm, plan, last_day(demand, plan))
+  notes = risk.find(farm, demand.today, plan).map(each => risk_note(farm, demand, each))
+    + past_order_notes(demand)
+    + expiry_notes(farm, plan, last_day(demand, plan))
   verdict + section("Notes", notes.map(note => [note]))
 }
 
@@ -92,9 +95,19 @@ fn shortage_row(farm: Farm, demand: Demand, shortage: Shortage) -> List<Text> {
       "can't get enough {supplies.map(id => farm.supplies[id].name).join(" or ")} in time"
   }
 
-  week = demand.calendar.weeks_holding(order.monday, order.monday)[0]
   amount = "{kg(shortage.delivery.short)} short of {kg(order.weight)}"
-  ["{week.number}", order.restaurant, crop.name, amount, reason]
+  ["{week_due(demand, order)}", order.restaurant, crop.name, amount, reason]
+}
+
+fn week_due(demand: Demand, order: Order) -> WeekNumber {
+  demand.calendar.weeks_holding(order.monday, order.monday)[0].number
+}
+
+fn risk_note(farm: Farm, demand: Demand, at_risk: Risk) -> Text {
+  order = at_risk.promise.order
+  "At risk: {week_due(demand, order)}, {order.restaurant}, {farm.crops[order.crop].name}. "
+    + "A new plan next Monday would send {kg(at_risk.next_covered)}, "
+    + "not {kg(at_risk.promise.covered)}."
 }
 
 fn past_order_notes(demand: Demand) -> List<Text> {

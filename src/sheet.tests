@@ -141,3 +141,11 @@ test "a farm with nothing to do has one sheet" {
 test "a name can't send commands to the terminal" {
   expect not sheets_for("[orders]\nA\u{1b}[2J | oyster | 1 kg | 2026-W52").contains("\u{1b}")
 }
+
+test "a plan may buy more bags today than a row of the file can hold" {
+  rows = "[orders]\nAnna | oyster | 5000 kg | 2027-W04"
+  farm = farm_file.parse(recipes.replace("1 kg  | 10 days", "1 g | 10 days") + rows)
+  wanted = demand.starting_in(farm, week("2026-W52"))
+  text = render(farm, wanted, plan.make(farm, wanted.today, wanted.orders), 1)
+  expect text.contains("Buy\n  1,250,000 bags  oyster spawn") and not text.contains("At risk")
+}

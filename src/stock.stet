@@ -2,10 +2,8 @@
 part proofs/stock
 
 import ./calendar { Day, Monday, monday_of }
-import ./farm { Batch, Crop, Farm, Lot, Supply, SupplyId }
+import ./farm { Bags, Batch, Crop, Farm, Lot, Supply, SupplyId }
 import ./weights { Grams }
-
-pub type Bags = Int where it >= 0
 
 // Bags that are taken from stock. `lot` is a position in the supply's lots.
 pub data Draw { lot: Size, bags: Bags }
@@ -229,4 +227,20 @@ pub fn unused(supply: Supply, sources: [Source]) -> List<Int> {
   }
 
   left
+}
+
+// Returns the stock once today's batches have taken their bags. What's bought today for later
+// batches is one more lot, which doesn't expire.
+pub fn lots_after(supply: Supply, today: Monday, sources: [Source]) -> List<Lot> {
+  left = unused(supply, sources.filter(source => source.batch.day == today))
+  var lots = copy supply.lots, bought = 0
+  for index, edit lot in lots { lot.bags = left[index] }
+  for source in sources {
+    if source.batch.day > today and source.purchase is some(purchase) and purchase.day == today {
+      bought += purchase.bags
+    }
+  }
+
+  lots.push(Lot { line: 0, bags: bought, arrives: today + supply.lead_days })
+  lots
 }
