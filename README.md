@@ -115,6 +115,14 @@ the sheets. They cover every run that gets that far.
   recipe, with no bag to spare.
 - The scheduler never picks a batch that there are no bags for, so the program can't stop for that.
 
+**Proved of the orders at risk** (src/risk.stet):
+- They're found by running the same planner a week on, with all the later orders, on the farm as the
+  first sheet leaves it: today's batches are growing, just their bags are gone, and what's bought
+  today for later batches is in stock from the day that it arrives.
+- That plan sends each order at least as much as today's, unless the order is found to be at risk.
+  No kind of plan is excepted.
+- An order is found to be at risk only if it gets less, and both weights are those of the two plans.
+
 **Proved of two sums that the sheets use** (src/stock.stet): the bags to buy add up to the batches'
 purchases, and a row's unused bags are those that no batch takes. Printing them is only tested.
 
@@ -132,6 +140,7 @@ overflows, or if an index or a date is out of range. Those aren't all proved to 
   short order, and the reason that's given for it. Also who gets scarce stock or a scarce harvest,
   that nothing is bought while a good bag stays on the shelf, and that the planning ends. Those are
   tried on random farms, against slow models.
-- The notes on orders at risk. src/audit.tests follows the first sheet, edits the file, runs the
-  program a week later and compares every delivery, for every kind of plan.
+- That each order at risk is printed once and in turn, and that editing the file gives the farm that
+  the proof speaks of. src/audit.tests follows the first sheet, edits the file, runs the program a
+  week later and compares every delivery, for every kind of plan.
 - That next Monday's plan is the same as this one, apart from the exception in NOTES.md.

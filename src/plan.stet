@@ -32,6 +32,11 @@ pub spec fn Plan.has_all_sources(self, farm: Farm) -> Bool {
   }
 }
 
+pub spec fn Plan.has_each_supply(self, farm: Farm) -> Bool {
+  @allotments.size == farm.supplies.size
+    and every index, each in @allotments { Int(each.supply) == index }
+}
+
 pub fn make(farm: Farm, today: Monday, orders: [Order]) -> Plan {
   // Every gram of every order is covered or short, and every short order is listed as such.
   claim result.deliveries.map(delivery => delivery.order) == orders

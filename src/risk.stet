@@ -1,7 +1,7 @@
 // Finds the orders that next Monday's plan would send less than today's does. Each run shares
 // scarce stock afresh, so the only way to know is to make that plan too.
 import ./calendar { Monday }
-import ./farm { Farm, Growing }
+import ./farm { Farm, Growing, Supply }
 import ./harvests { Delivery }
 import ./plan { Plan }
 import ./stock
@@ -10,13 +10,45 @@ import ./weights { Grams }
 // `promise` is from today's plan, and `next_covered` is what next Monday's would send in its place.
 pub data Risk { promise: Delivery, next_covered: Grams }
 
-// Returns them in the order of the plan's deliveries.
+// `next` has a delivery for each promise. It sends at least as much, or else the order is marked.
+spec fn marks_every_loss(risks: [Risk], promises: [Delivery], next: [Delivery]) -> Bool {
+  promises.size <= next.size and every at, promise in promises {
+    next[at].covered >= promise.covered
+      or risks.has(Risk { promise, next_covered: next[at].covered })
+  }
+}
+
+// An order is marked only if it gets less, and with the weights that the two plans give it.
+spec fn marks_only_losses(risks: [Risk], promises: [Delivery], next: [Delivery]) -> Bool {
+  promises.size <= next.size and every each in risks {
+    each.next_covered < each.promise.covered and any at, promise in promises {
+      each.promise == promise and each.next_covered == next[at].covered
+    }
+  }
+}
+
+// Returns the risks in the order of the plan's deliveries.
 pub fn find(farm: Farm, today: Monday, planned: Plan) -> List<Risk> {
+  proved require planned.has_each_supply(farm)
+
+  // Next Monday's plan has all the later orders, and just those that it sends less are at risk.
+  claim any plan.make(next_farm, monday, _) returned next_plan {
+    later = planned.deliveries.filter(each => each.order.monday > today)
+    after_first_sheet(farm, today, planned) returned next_farm
+      and monday == today + 7
+      and next_plan.deliveries.map(each => each.order) == later.map(each => each.order)
+      and marks_every_loss(result, later, next_plan.deliveries)
+      and marks_only_losses(result, later, next_plan.deliveries)
+  }
+
   promises = planned.deliveries.filter(each => each.order.monday > today)
   orders = promises.map(each => each.order)
   next = plan.make(after_first_sheet(farm, today, planned), today + 7, orders).deliveries
   var risks = List<Risk>()
   for at, promise in promises {
+    invariant marks_every_loss(risks, promises[..at], next)
+    invariant marks_only_losses(risks, promises[..at], next)
+
     if next[at].covered < promise.covered {
       risks.push(Risk { promise, next_covered: next[at].covered })
     }
@@ -27,6 +59,16 @@ pub fn find(farm: Farm, today: Monday, planned: Plan) -> List<Risk> {
 
 // The farm once today's sheet has been followed. What's new has line 0, since it isn't in the file.
 fn after_first_sheet(farm: Farm, today: Monday, planned: Plan) -> Farm {
+  proved require planned.has_each_supply(farm)
+  claim result.growing.map(each => each.batch)
+    == farm.growing.map(each => each.batch) + planned.batches.filter(batch => batch.day == today)
+  claim result.crops == farm.crops and result.supplies.size == farm.supplies.size
+  claim every index, supply in farm.supplies {
+    after = result.supplies[index]
+    after == Supply { ..supply, lots: after.lots }
+      and stock.is_stock_after(supply, today, planned.allotments[index].sources, after.lots)
+  }
+
   started = planned.batches.filter(batch => batch.day == today)
   var next = Farm {
     ..farm,

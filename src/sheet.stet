@@ -17,7 +17,7 @@ type Rows = List<List<Text>>
 pub fn render(farm: Farm, demand: Demand, plan: Plan, max_weeks: Int?) -> Text {
   // The plan is one for these orders, and has what `batch_rows` looks up.
   proved require plan.deliveries.map(each => each.order) == demand.orders
-  proved require plan.has_all_sources(farm)
+  proved require plan.has_each_supply(farm) and plan.has_all_sources(farm)
 
   // Anything that it started or bought before the first sheet would never be printed.
   proved require every batch in plan.batches { batch.day >= demand.today }
@@ -67,6 +67,8 @@ fn section(heading: Str, rows: [List<Text>]) -> Text {
 }
 
 fn summary(farm: Farm, demand: Demand, plan: Plan) -> Text {
+  proved require plan.has_each_supply(farm)
+
   orders = plan.deliveries.size.with_noun("order")
   verdict = if plan.deliveries.is_empty() {
     "There are no orders to plan for.\n"

@@ -229,9 +229,35 @@ pub fn unused(supply: Supply, sources: [Source]) -> List<Int> {
   left
 }
 
-// Returns the stock once today's batches have taken their bags. What's bought today for later
+spec fn opened_on(source: Source, day: Int, lot: Int) -> Int {
+  if source.batch.day == day { drawn(source.draws, lot) } else { 0 }
+}
+
+spec fn bought_ahead(source: Source, day: Int) -> Int {
+  purchase = source.purchase else return 0
+  if purchase.day == day and source.batch.day > day { purchase.bags } else { 0 }
+}
+
+// Each lot has lost just the bags that today's batches opened. What was bought today for later
 // batches is one more lot, which doesn't expire.
+pub spec fn is_stock_after(supply: Supply, today: Int, sources: [Source], lots: [Lot]) -> Bool {
+  if lots.size != supply.lots.size + 1 { return false }
+  bought = lots[supply.lots.size]
+  bought.bags == sources.sum(source => bought_ahead(source, today))
+    and bought.arrives is some(arrival)
+    and arrival == today + supply.lead_days
+    and bought.expires is none
+    and every index, lot in supply.lots {
+      lots[index].bags == lot.bags - sources.sum(source => opened_on(source, today, index))
+        and lots[index].arrives == lot.arrives
+        and lots[index].expires == lot.expires
+    }
+}
+
+// Returns the supply's stock once today's sheet has been followed.
 pub fn lots_after(supply: Supply, today: Monday, sources: [Source]) -> List<Lot> {
+  claim is_stock_after(supply, today, sources, result)
+
   left = unused(supply, sources.filter(source => source.batch.day == today))
   var lots = copy supply.lots, bought = 0
   for index, edit lot in lots { lot.bags = left[index] }
