@@ -75,26 +75,27 @@ fn expect_first_sheet(farm: Str, from: Str, stdout: Str) {
   expect_result(farm, "--from {from} --weeks 1", CommandResult { stdout })
 }
 
+const expiring_spawn = """
+  [supplies]
+  spawn | spawn | 1 kg | 42 days | Shop
+  straw | substrate | 10 kg | 14 days | Mill
+  [crops]
+  oyster | spawn | 250 g | straw | 2.5 kg
+  [flushes]
+  oyster | 22 days | 1000 g
+  oyster | 29 days | 800 g
+  oyster | 43 days | 200 g
+  [stock]
+  spawn | 3 bags | expires 2027-01-25
+  spawn | 1 bag | expires 2027-02-07
+  straw | 2 bags
+  [orders]
+  Chez Anna | oyster | 3 kg | 2027-W09
+  Harbor Grill | oyster | 1 kg | 2027-W06
+  Juniper Room | oyster | 4 kg | 2027-W07
+  """
+
 test "a covered order is marked at risk if it will be short next Monday" with scenarios {
-  farm = """
-    [supplies]
-    spawn | spawn | 1 kg | 42 days | Shop
-    straw | substrate | 10 kg | 14 days | Mill
-    [crops]
-    oyster | spawn | 250 g | straw | 2.5 kg
-    [flushes]
-    oyster | 22 days | 1000 g
-    oyster | 29 days | 800 g
-    oyster | 43 days | 200 g
-    [stock]
-    spawn | 3 bags | expires 2027-01-25
-    spawn | 1 bag | expires 2027-02-07
-    straw | 2 bags
-    [orders]
-    Chez Anna | oyster | 3 kg | 2027-W09
-    Harbor Grill | oyster | 1 kg | 2027-W06
-    Juniper Room | oyster | 4 kg | 2027-W07
-    """
   today = """
     Buying plan from 2027-W02, Monday 2027-01-11
 
@@ -123,7 +124,30 @@ test "a covered order is marked at risk if it will be short next Monday" with sc
 
     """
   (from, sheet_text) = each(("2027-W02", today), ("2027-W03", next_monday))
-  expect_first_sheet(farm, from, sheet_text)
+  expect_first_sheet(expiring_spawn, from, sheet_text)
+}
+
+test "every order at risk has its own line, even if some are alike" with scenarios {
+  row = "Chez Anna | oyster | 3 kg | 2027-W09\n"
+  farm = expiring_spawn.replace(row, row.replace("3 kg", "0.5 kg").repeat(6))
+  note = "  At risk: 2027-W09, Chez Anna, oyster. A new plan next Monday would send"
+  expected = """
+    Buying plan from 2027-W02, Monday 2027-01-11
+
+    Every order is covered (8 orders).
+    Notes
+    {note} 0.3 kg, not 0.5 kg.
+    {note} 0 kg, not 0.5 kg.
+    {note} 0 kg, not 0.5 kg.
+    {note} 0 kg, not 0.5 kg.
+    {note} 0 kg, not 0.5 kg.
+      Unused at expiry on 2027-01-25: 1 bag of spawn (line 11).
+
+    === 2027-W02, Monday 2027-01-11 ===
+    Nothing to do.
+
+    """
+  expect_first_sheet(farm, "2027-W02", expected)
 }
 
 test "an order that's partly short can be at risk, and its note comes first" with scenarios {
