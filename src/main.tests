@@ -275,3 +275,70 @@ test "an order that would get as much or more next Monday isn't at risk" with sc
     """
   expect_first_sheet(farm, "2027-W02", expected)
 }
+
+test "an order whose name begins with # is refused, and doesn't vanish" with scenarios {
+  farm = """
+    [supplies]
+    spawn | spawn | 1 kg | 7 days | Shop
+    straw | substrate | 10 kg | 0 days | Mill
+    [crops]
+    oyster | spawn | 250 g | straw | 2.5 kg
+    [flushes]
+    oyster | 22 days | 1 kg
+    [orders]
+    Chez Anna | oyster | 3 kg | 2027-W06
+    #1 Wok | oyster | 4 kg | 2027-W06
+    """
+  stderr = "mushplan: line 10: put a space after # for a comment, or begin the name without #\n"
+  expect_result(farm, "--from 2027-W02", CommandResult { exit_code: 1, stderr })
+}
+
+test "other comments are skipped, and a # may come later in a name" with scenarios {
+  farm = """
+    [supplies]
+    spawn | spawn | 1 kg | 7 days | Shop
+    straw | substrate | 10 kg | 0 days | Mill
+    [crops]
+    oyster | spawn | 250 g | straw | 2.5 kg
+    [flushes]
+    #oyster | 36 days | 350 g
+    oyster | 22 days | 1 kg
+    [orders]
+    Chez Anna | oyster | 3 kg | 2027-W06
+    # Harbor Grill | oyster | 9 kg | 2027-W06
+    #ask about March
+    Wok #1 | oyster | 4 kg | 2027-W06
+    """
+  stdout = """
+    Buying plan from 2027-W02, Monday 2027-01-11
+
+    Every order is covered (2 orders).
+
+    === 2027-W02, Monday 2027-01-11 ===
+    Buy
+      2 bags  spawn (1 kg)  from Shop  arrives 2027-01-18, for 2027-01-18
+
+    === 2027-W03, Monday 2027-01-18 ===
+    Buy
+      2 bags  straw (10 kg)  from Mill  arrives 2027-01-18, for 2027-01-18
+    Inoculate
+      oyster   7 blocks  first flush 2027-02-09
+        spawn  1.75 kg   2 bags bought 2027-01-11
+        straw  17.5 kg   2 bags bought 2027-01-18
+
+    === 2027-W04, Monday 2027-01-25 ===
+    Nothing to do.
+
+    === 2027-W05, Monday 2027-02-01 ===
+    Nothing to do.
+
+    === 2027-W06, Monday 2027-02-08 ===
+    Pick
+      Tue 2027-02-09  oyster  7 kg  flush 1 of 7 blocks from 2027-01-18
+    Deliver
+      Chez Anna  oyster  3 kg  covered
+      Wok #1     oyster  4 kg  covered
+
+    """
+  expect_result(farm, "--from 2027-W02", CommandResult { stdout })
+}
