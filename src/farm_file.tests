@@ -1,4 +1,5 @@
 import random
+import unicode
 import ./farm { Mistake }
 import ./helpers { day, recipes }
 import ./random_files { random_file }
@@ -69,6 +70,36 @@ test "comments, blank lines and a Windows editor's marks are skipped" {
 test "a comment ends at a carriage return, and doesn't hide the orders after it" {
   text = "# My farm\n{recipes}[orders]\nAnna | oyster | 1 kg | 2027-W05\n"
   expect parse(text.replace("\n", "\r")).bookings.size == 1
+}
+
+// Every way to begin a line with up to three of these. The wide spaces aren't a space or a tab.
+fn line_starts() -> List<Text> {
+  marks: [Str; 10] = ["", "#", " ", "\t", "\u{a0}", "\u{3000}", "1", "[", ";", "/"]
+  marks.flat_map(a => marks.flat_map(b => marks.map(c => "{a}{b}{c}")))
+}
+
+test "a row of [orders] is booked or refused, unless a space or a tab follows its #" {
+  for start in line_starts() {
+    text = "{recipes}[orders]\n{start}Wok | oyster | 4 kg | 2027-W06"
+    name = Text(unicode.trim("{start}Wok"))
+    if name.starts_with("# ") or name.starts_with("#\t") {
+      expect parse(text).bookings.is_empty()
+    } else if name.starts_with("#") {
+      expect mistake_in(text)
+        == "13: put a space after # for a comment, or begin the name without #"
+    } else {
+      expect parse(text).bookings.map(each => each.restaurant) == [name]
+    }
+  }
+}
+
+test "any other line that begins with # is a comment, wherever it is" {
+  heading = each("[supplies]", "[crops]", "[flushes]", "[stock]", "[growing]")
+  for start in ["#", "#1", " ##", "#\u{a0}"] {
+    row = "{start}Wok | oyster | 4 kg | 2027-W06\n"
+    expect parse("{row}{recipes}[orders]\n{start}\n{start}ask Bo\n{heading}\n{row}")
+      == parse(recipes)
+  }
 }
 
 expect mistake_in("sawdust | 3 bags") == "1: expected a heading, such as [supplies]"
