@@ -1,8 +1,7 @@
 # Notes
 
 ## Open questions
-- **Can a name begin with `#`?** Today a row for "#1 Wok" is a comment, so its order is left out
-  with no warning. Refusing such rows would also refuse some that were commented out on purpose.
+None.
 
 ## Rules that must always hold
 1. Every order is either covered by mushrooms picked in its week, or plainly marked short. No
@@ -19,6 +18,7 @@
    as much as today's, unless today's marked it at risk. No kind of plan is excepted.
 10. An order is marked at risk only if it really would get less, and the weights in its note are
     right.
+11. A row under `[orders]` is never skipped as a comment unless a space or tab follows its `#`.
 
 ## Other rules
 - Spawn can't be used on its expiry date.

@@ -42,6 +42,10 @@ a line of the file, 2 for a wrong option, a file that can't be read or output th
 Start from [sample-farm.txt](sample-farm.txt). Sections can come in any order, capitals in names
 don't matter, and a line that begins with `#` is a comment. Weeks are ISO 8601 weeks.
 
+**A restaurant's name can't begin with `#`,** though it may have one later, as in `Wok #1`. Under
+`[orders]`, a line that begins with `#` and has a `|` is refused as a mistake, unless a space or a
+tab comes straight after the `#`. So to comment out an order, put `#` and a space before it.
+
     [supplies]
     # name       | kind      | bag    | lead time | supplier
     oyster spawn | spawn     | 2.5 kg | 10 days   | Northwoods Spawn
@@ -133,7 +137,8 @@ overflows, or if an index or a date is out of range. Those aren't all proved to 
 
 **Only tested:**
 - Reading the file, that a valid one is accepted, and choosing the coming Monday. Random farms are
-  written out and read back, and mistakes are tried by examples.
+  written out and read back, and mistakes are tried by examples. That no order is taken for a
+  comment is tried on hundreds of ways to begin its row.
 - All that's printed. src/audit.tests reads the sheets of random farms and follows them as the
   grower would: it buys, opens bags, picks and delivers, and compares that with her file.
 - What's grown for an order that can't wait for a purchase, that no block could be added for a

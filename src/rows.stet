@@ -31,6 +31,13 @@ pub fn split(text: Str) -> List<Row> {
   for index, untrimmed in with_newlines(text).trim_prefix("\u{feff}").lines() {
     line = index + 1
     content = unicode.trim(untrimmed)
+    if current == :orders and could_be_row_or_comment(content) {
+      fail Mistake {
+        line,
+        message: "put a space after # for a comment, or begin the name without #",
+      }
+    }
+
     if content.is_empty() or content.starts_with("#") { continue }
     if content.starts_with("[") and not content.has('|') {
       current = parse_heading(line, content)
@@ -47,6 +54,12 @@ pub fn split(text: Str) -> List<Row> {
   }
 
   rows
+}
+
+// "#1 Wok | oyster | ..." may be an order for "#1 Wok", or one for "1 Wok" that's commented out.
+fn could_be_row_or_comment(content: Str) -> Bool {
+  rest = content.strip_prefix("#") else return false
+  rest.has('|') and not rest.starts_with(" ") and not rest.starts_with("\t")
 }
 
 fn parse_heading(line: Int, heading: Str) -> Section {
