@@ -9,8 +9,8 @@ None.
 2. The plan never has me buy or inoculate before this Monday, and what I buy arrives by the day
    that I need it.
 3. Spawn that will have expired by inoculation day isn't counted as stock.
-4. No bag gets used twice.
-5. Every batch has all the spawn and substrate that it needs, rounded up to whole bags.
+4. No bag is opened twice, or gives more than it holds.
+5. Every batch gets the full weight of its recipe, and purchases are of whole bags.
 6. The Mondays are seven days apart, so a fifty-third week loses no harvest and shifts no delivery.
 7. An order isn't marked short while there are time and bags to add another block for it.
 8. No block is started that the orders could do without.
@@ -19,11 +19,20 @@ None.
 10. An order is marked at risk only if it really would get less, and the weights in its note are
     right.
 11. A row under `[orders]` is never skipped as a comment unless a space or tab follows its `#`.
+12. Nothing is taken from an opened bag before it's opened, after its keeping time, or on or after
+    its expiry date.
+13. Nothing is bought for a batch while a bag that it could use, opened or sealed, is left.
 
 ## Other rules
 - Spawn can't be used on its expiry date.
 - Any harvest from Monday to Sunday serves that week's orders, and none is kept for the next week.
-- A bag of spawn or substrate goes to one batch, and the rest of an opened bag isn't used.
+- Batches draw on the bags in the sheets' order. Each takes first from the usable bag whose last
+  good day comes first. Ties go to the bag opened earliest, with sealed ones last, and then to the
+  one listed first.
+- A batch stops as soon as it has its weight. It keeps to that order even if an opened bag would do,
+  so it opens a sealed bag that spoils sooner.
+- Opened bags count wherever stock does. For the orders at risk, next Monday's stock has what
+  today's batches leave in them, with their dates.
 - Each order gets the earliest flush that it can. The plan doesn't search for the best use of scarce
   stock, so one order may take a bag that would have covered two if it had been started sooner.
 - `--from` may name a week that's past, which is then taken as the present, with no warning.
@@ -38,12 +47,17 @@ None.
   blocks. Then, on rare occasions, an order gets less, and today's plan marks it at risk.
 - The orders at risk come ahead of the other notes, by week and then in the file's order.
 - Purchases are ordered on Mondays, as late as they can be. Bags that arrive on a Monday can be used
-  that day. They're less than a week old when they're used, so they're taken to be fresh.
+  that day. A bag that the plan buys has no expiry date, so only `keeps` limits the use of its rest.
 - Substrate may have an expiry date too, and it's treated like spawn's.
-- A growing batch may be dated up to the first sheet's Sunday. A later one is refused.
-- A plan that could run past the year 9999 is refused.
+- A growing batch or an opened bag may be dated up to the first sheet's Sunday. A later one is
+  refused.
+- A plan that could run past the year 9999 is refused. The longest `keeps` counts toward that, as
+  the longest lead time does.
 - Unused stock is noted if it expires by the plan's last flush, or by the Monday of its last order
-  or its first sheet if that's later.
+  or its first sheet if that's later. A bag that the file lists as opened is noted with the weight
+  that's left, and the first day on which it can't be used. One that the plan opens never is.
+- Left over lists each bag of a supply with `keeps` that the day's batches drew on and didn't empty,
+  in the order of `[supplies]`, even if it won't last the week.
 - A line of the file can end with LF, CR LF, CR or a Unicode line break (NEL, LS or PS).
 - A crop's flushes have to be listed from the earliest.
 - Weights go from 1 g to 10,000 kg, times up to 3,650 days, and counts of bags or blocks up to a
