@@ -25,6 +25,7 @@ pub data Supply {
   bag: Weight,
   lead_days: Days,
   supplier: Text,
+  keeps_days: Days? = none,  // How long an opened bag keeps. Without it, a bag goes to one batch.
   lots: List<Lot> = [],
 }
 

@@ -1,7 +1,7 @@
 // Reads the farm file. README.md describes its format.
 import unicode
 import ./farm {
-  Batch, Booking, Crop, CropId, Farm, Flush, Flushes, Growing, Ingredient, Kind, Lot, Supply,
+  Batch, Booking, Crop, CropId, Days, Farm, Flush, Flushes, Growing, Ingredient, Kind, Lot, Supply,
   SupplyId,
 }
 import ./rows { Row }
@@ -48,7 +48,14 @@ fn add_supply(edit farm: Farm, row: Row) {
     bag: row.weight(row.cells[2]),
     lead_days: row.days(row.cells[3]),
     supplier: row.cells[4],
+    keeps_days: if row.cells.get(5) is some(cell) { parse_keeps(row, cell) } else { none },
   })
+}
+
+fn parse_keeps(row: Row, cell: Str) -> Days {
+  ("keeps", some(time)) = cell.cut(' ')
+    else fail row.expected("how long an opened bag keeps, such as keeps 60 days", cell)
+  row.days(time.trim())
 }
 
 fn add_lot(edit farm: Farm, row: Row) {

@@ -19,6 +19,11 @@ test "supplies, crops and flushes are read" {
   expect oyster.flushes == [Flush { days: 23, per_block: 1000 }, Flush { days: 37, per_block: 500 }]
 }
 
+test "a supply may say how long an opened bag keeps" {
+  (cell, days) = each(("keeps 0 days", 0), ("keeps 1 day", 1), ("keeps  3650 days", 3650))
+  expect parse(recipes.replace("The Mill", "The Mill | {cell}")).supplies[2].keeps_days == days
+}
+
 test "stock is read, even before its supply and in another case" {
   stock =
     "[Stock]\nSawdust | 1 bag\noyster spawn | 3 bags | arrives 2027-01-08 | expires 2027-03-01\n"
@@ -108,6 +113,7 @@ test "a time is only ever in days" {
   time = each("2", "2 hours", "2 weeks", "1 month", "2 months", "1 year", "1.5 days", "-2 days")
   row = each(
     "[supplies]\nstraw | substrate | 1 kg | {time} | X",
+    "[supplies]\nstraw | substrate | 1 kg | 1 day | X | keeps {time}",
     "[flushes]\nshiitake | {time} | 1 kg",
   )
   expect mistake_in(recipes + row).starts_with("13: expected a time such as 10 days")
@@ -128,6 +134,10 @@ test "a mistake is reported with its line" {
     ("[supplies]\nstraw | bedding | 1 kg | 1 day | X", "expected spawn or substrate"),
     ("[supplies]\nstraw | substrate | 0 kg | 1 day | X", "expected a weight"),
     ("[supplies]\nstraw | substrate | 1 kg | 2 weeks | X", "expected a time such as 10 days"),
+    ("[supplies]\nstraw | substrate | 1 kg | 1 day | X | 60 days", "expected how long an opened"),
+    ("[supplies]\nstraw | substrate | 1 kg | 1 day | X | keeps", "expected how long an opened"),
+    ("[supplies]\nstraw | substrate | 1 kg | 1 day | X | keeps 3651 days", "expected a time"),
+    ("[supplies]\nstraw | substrate | 1 kg | 1 day | X | keeps 1 day | Y", "a row of [supplies]"),
     ("[crops]\noyster | oyster spawn | 1 g | sawdust | 1 g", `"oyster" is listed twice`),
     ("[crops]\nenoki | sawdust | 1 g | sawdust | 1 g", `"sawdust" isn't spawn`),
     ("[crops]\nenoki | oyster spawn | 1 g | sawdust | 1 g", `"enoki" has no row under [flushes]`),
