@@ -169,7 +169,7 @@ fn stock_piles(supply: Supply) -> List<Pile> {
   supply.lots.map(lot => Pile {
     supply: supply.name,
     origin: "from stock (line {lot.line})",
-    bags: lot.bags,
+    bags: lot.amount,
     good_from: lot.arrives else Int.min_value(),
     good_until: lot.expires.map(expiry => expiry - 1) else Int.max_value(),
   })

@@ -1,4 +1,5 @@
 // What the grower's file says.
+import time { DayNumber }
 import ./calendar { Day, WeekNumber }
 import ./weights { Weight }
 
@@ -29,8 +30,18 @@ pub data Supply {
   lots: List<Lot> = [],
 }
 
-// Unopened bags that are on hand, or that are already ordered if `arrives` is given.
-pub data Lot { line: Int, bags: Bags, expires: Day? = none, arrives: Day? = none }
+// Sealed bags that are on hand, or that are already ordered if `arrives` is given. If `opened` is
+// given, it's what's left in one bag. `line` is 0 for a lot that isn't in the file.
+pub data Lot {
+  line: Int,
+  amount: Amount,
+  expires: Day? = none,
+  arrives: Day? = none,
+  opened: DayNumber? = none,
+}
+
+// A sealed lot is counted in bags, and an opened one in grams.
+pub type Amount = Int where it >= 0
 
 // A purchase can be of more bags than a row of the file may have.
 pub type Bags = Int where it >= 0

@@ -60,7 +60,7 @@ fn parse_keeps(row: Row, cell: Str) -> Days {
 
 fn add_lot(edit farm: Farm, row: Row) {
   id = find_supply(farm, row, row.cells[0])
-  var lot = Lot { line: row.line, bags: row.count("bag", row.cells[1]) }
+  var lot = Lot { line: row.line, amount: row.count("bag", row.cells[1]) }
   for cell in row.cells[2..] {
     match cell.cut(' ') {
       ("expires", some(date)) if lot.expires is none => lot.expires = row.date(date.trim())

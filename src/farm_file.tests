@@ -28,9 +28,9 @@ test "stock is read, even before its supply and in another case" {
   stock =
     "[Stock]\nSawdust | 1 bag\noyster spawn | 3 bags | arrives 2027-01-08 | expires 2027-03-01\n"
   farm = parse(stock + recipes)
-  expect farm.supplies[2].lots == [Lot { line: 2, bags: 1 }]
+  expect farm.supplies[2].lots == [Lot { line: 2, amount: 1 }]
   expect farm.supplies[0].lots
-    == [Lot { line: 3, bags: 3, expires: day("2027-03-01"), arrives: day("2027-01-08") }]
+    == [Lot { line: 3, amount: 3, expires: day("2027-03-01"), arrives: day("2027-01-08") }]
 }
 
 test "growing batches and orders are read" {

@@ -14,7 +14,7 @@ fn random_farm(edit rng: random.Rng, max_lead_days: Size) -> Farm {
     for line in 0..rng.below(4) {
       expires: Int? = if rng.below(4) > 0 { today - 2 + rng.below(30) } else { none }
       arrives: Int? = if rng.below(3) == 0 { today + rng.below(22) } else { none }
-      lots.push(Lot { line, bags: rng.below(4), expires, arrives })
+      lots.push(Lot { line, amount: rng.below(4), expires, arrives })
     }
 
     bag = 1 + rng.below(6)
@@ -56,7 +56,7 @@ fn expiring_farm(edit rng: random.Rng) -> Farm {
     supply.lead_days = 28 + rng.below(21)
     supply.lots = List.filled_by(3, line => Lot {
       line,
-      bags: rng.below(6),
+      amount: rng.below(6),
       expires: today + 1 + rng.below(7 + 7 * line),
     })
   }
@@ -133,7 +133,7 @@ fn find_bag(day: Int, bags: [Lot], edit used_on: List<Int?>, edit tried: Set<Int
 
 fn model_has_bags(farm: Farm, id: SupplyId, batches: [Batch]) -> Bool {
   supply = farm.supplies[id]
-  bags = supply.lots.flat_map(lot => List.filled(lot.bags, lot))
+  bags = supply.lots.flat_map(lot => List.filled(lot.amount, lot))
   var used_on = List<Int?>.filled(bags.size, none)
   for batch in batches.filter(each => each.day < today + supply.lead_days) {
     crop = farm.crops[batch.crop]
@@ -248,7 +248,7 @@ test "nothing is bought while a good bag is left on the shelf" (seed: Int) {
   for allotment in make(farm, today, random_orders(edit rng, farm)).allotments {
     draws = allotment.sources.flat_map(source => source.draws)
     for index, lot in farm.supplies[allotment.supply].lots {
-      if draws.filter(draw => draw.lot == index).sum(draw => draw.bags) == lot.bags { continue }
+      if draws.filter(draw => draw.lot == index).sum(draw => draw.amount) == lot.amount { continue }
       for source in allotment.sources.filter(each => each.purchase is not none) {
         day = source.batch.day
         expect not (lot.arrives else day) <= day < (lot.expires else day + 1)
@@ -267,9 +267,9 @@ fn after_first_monday(take farm: Farm, plan: Plan) -> Farm {
     edit supply = farm.supplies[allotment.supply]
     for source in allotment.sources {
       if source.batch.day == today {
-        for draw in source.draws { supply.lots[draw.lot].bags -= draw.bags }
+        for draw in source.draws { supply.lots[draw.lot].amount -= draw.amount }
       } else if source.purchase is some(purchase) and purchase.day == today {
-        supply.lots.push(Lot { line: 0, bags: purchase.bags, arrives: today + supply.lead_days })
+        supply.lots.push(Lot { line: 0, amount: purchase.bags, arrives: today + supply.lead_days })
       }
     }
   }

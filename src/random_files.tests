@@ -37,8 +37,8 @@ fn FarmFile.add_supply(edit self, edit rng: random.Rng, name: Str, kind: Kind) {
   _ = @add_line("[stock]")
   var lots = List<Lot>()
   for _ in 0..rng.below(4) {
-    var lot = Lot { line: 0, bags: rng.below(4) }
-    var row = "{name} | {lot.bags} bags"
+    var lot = Lot { line: 0, amount: rng.below(4) }
+    var row = "{name} | {lot.amount} bags"
     if kind is :spawn or rng.below(2) == 0 { lot.expires = @today - 7 + days_up_to(edit rng, 12) }
     if rng.below(3) == 0 { lot.arrives = @today + days_up_to(edit rng, 3) }
     if lot.expires is some(day) { row.add(" | expires {date(day)}") }

@@ -3,7 +3,7 @@ import time
 import unicode
 import ./calendar { Day, Monday, Week, WeekNumber, monday_of }
 import ./demand { Demand, Order }
-import ./farm { Batch, CropId, Farm, Supply, SupplyId }
+import ./farm { Batch, CropId, Farm, Lot, Supply, SupplyId }
 import ./harvests { Delivery, Harvest }
 import ./plan { Plan, Shortage, out_of_reach }
 import ./risk { Risk }
@@ -33,12 +33,13 @@ pub fn render(farm: Farm, demand: Demand, plan: Plan, max_weeks: Int?) -> Text {
   deliveries = plan.deliveries.group_by(each => each.order.monday)
   purchases = purchase_rows(farm, plan)
   sources = sources_by_batch(plan)
+  lots = plan.allotments.map(each => stock.all_lots(farm.supplies[each.supply], each.sources))
   for week in weeks.first_items(max_weeks else weeks.size) {
     picked = harvests.get(week.monday) else []
     due = deliveries.get(week.monday) else []
     started = batches.get(week.monday) else []
     tasks = section("Buy", purchases.get(week.monday) else [])
-      + section("Inoculate", started.flat_map(batch => batch_rows(farm, sources, batch)))
+      + section("Inoculate", started.flat_map(batch => batch_rows(farm, lots, sources, batch)))
       + section("Pick", picked.filter(each => each.grams > 0).map(each => harvest_row(farm, each)))
       + section("Deliver", due.map(each => delivery_row(farm, each)))
       + section("Spare", spare_rows(farm, picked, due))
@@ -180,7 +181,8 @@ fn sources_by_batch(plan: Plan) -> Sources {
   sources
 }
 
-fn batch_rows(farm: Farm, sources: Sources, batch: Batch) -> Rows {
+// `lots` has all the lots of each supply.
+fn batch_rows(farm: Farm, lots: [List<Lot>], sources: Sources, batch: Batch) -> Rows {
   proved require farm.crops.get(Int(batch.crop)) is some(recipe)
     and sources.has((batch, recipe.spawn.supply))
     and sources.has((batch, recipe.substrate.supply))
@@ -191,16 +193,19 @@ fn batch_rows(farm: Farm, sources: Sources, batch: Batch) -> Rows {
   for id in [crop.spawn.supply, crop.substrate.supply] {
     source =
       sources.get((batch, id)) else out_of_reach("a batch has a source for both its supplies")
-    supply = farm.supplies[id]
-    rows.push(["  {supply.name}", kg(source.grams), origins(supply, source)])
+    rows.push(["  {farm.supplies[id].name}", kg(source.grams), origins(lots[Int(id)], source)])
   }
 
   rows
 }
 
-fn origins(supply: Supply, source: Source) -> Text {
-  var parts =
-    source.draws.map(draw => "{bags(draw.bags)} from stock (line {supply.lots[draw.lot].line})")
+fn origin(lot: Lot, amount: Int) -> Text {
+  opened = lot.opened else return "{bags(amount)} from stock (line {lot.line})"
+  "{kg(amount)} from the bag opened {date(opened)}"
+}
+
+fn origins(lots: [Lot], source: Source) -> Text {
+  var parts = source.draws.map(draw => origin(lots[draw.lot], draw.amount))
   if source.purchase is some(purchase) {
     parts.push("{bags(purchase.bags)} bought {date(purchase.day)}")
   }

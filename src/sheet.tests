@@ -149,3 +149,11 @@ test "a plan may buy more bags today than a row of the file can hold" {
   text = render(farm, wanted, plan.make(farm, wanted.today, wanted.orders), 1)
   expect text.contains("Buy\n  1,250,000 bags  oyster spawn") and not text.contains("At risk")
 }
+
+test "a batch names the opened bag that it takes from, and buys only the rest" {
+  rows = "[orders]\nAnna | oyster | 3 kg | 2027-W04 to 2027-W05"
+  farm = farm_file.parse(recipes.replace("The Mill", "The Mill | keeps 7 days") + rows)
+  wanted = demand.starting_in(farm, week("2026-W52"))
+  text = render(farm, wanted, plan.make(farm, wanted.today, wanted.orders), none)
+  expect text.contains("6 kg      4 kg from the bag opened 2027-01-04, 1 bag bought 2027-01-04\n")
+}

@@ -2,34 +2,50 @@
 part proofs/stock
 
 import ./calendar { Day, Monday, monday_of }
-import ./farm { Bags, Batch, Crop, Farm, Lot, Supply, SupplyId }
+import ./farm { Amount, Bags, Batch, Crop, Farm, Lot, Supply, SupplyId }
 import ./weights { Grams }
 
-// Bags that are taken from stock. `lot` is a position in the supply's lots.
-pub data Draw { lot: Size, bags: Bags }
+// What's taken from a lot: whole bags to open, or grams from a bag that's open already. `lot` is a
+// position in `all_lots`.
+pub data Draw { lot: Size, amount: Amount }
 
 // `day` is when it's ordered.
 pub data Purchase { day: Monday, bags: Bags }
 
-// Where one batch gets one supply. The batch has these bags to itself.
-pub data Source { batch: Batch, grams: Grams, draws: List<Draw>, purchase: Purchase? }
+// Where one batch gets one supply, in the order used. If the supply keeps, `rest` is what the batch
+// leaves in the last bag that it opens.
+pub data Source { batch: Batch, grams: Grams, draws: List<Draw>, purchase: Purchase?, rest: Lot? }
 
-spec fn drawn(draws: [Draw], lot: Int) -> Int {
-  draws.sum(draw => if draw.lot == lot { draw.bags } else { 0 })
+spec fn lots_of(supply: Supply, sources: [Source]) -> [Lot] {
+  supply.lots + sources.filter_map(source => source.rest)
 }
 
-spec fn uses_no_bag_twice(supply: Supply, sources: [Source]) -> Bool {
-  every index, lot in supply.lots {
-    sources.sum(source => drawn(source.draws, index)) <= lot.bags
+spec fn drawn(draws: [Draw], lot: Int) -> Int {
+  draws.sum(draw => if draw.lot == lot { draw.amount } else { 0 })
+}
+
+// No row gives more sealed bags than it has, and no opened bag more than is in it.
+spec fn overdraws_no_lot(supply: Supply, sources: [Source]) -> Bool {
+  every index, lot in lots_of(supply, sources) {
+    sources.sum(source => drawn(source.draws, index)) <= lot.amount
   }
 }
 
-// Each bag that's drawn has arrived by this day, and expires after it.
-spec fn draws_good_bags(lots: [Lot], draws: [Draw], day: Int) -> Bool {
+// It has arrived by this day, and expires after it. If it's opened, that was within its keeping
+// time.
+spec fn is_good_on(supply: Supply, lot: Lot, day: Int) -> Bool {
+  not (lot.expires is some(expiry) and expiry <= day)
+    and not (lot.arrives is some(arrival) and arrival > day)
+    and if lot.opened is some(opened) {
+      supply.keeps_days is some(keeps) and opened <= day <= opened + keeps
+    } else {
+      true
+    }
+}
+
+spec fn draws_good_bags(supply: Supply, lots: [Lot], draws: [Draw], day: Int) -> Bool {
   every draw in draws {
-    draw.lot < lots.size
-      and not (lots[draw.lot].expires is some(expiry) and expiry <= day)
-      and not (lots[draw.lot].arrives is some(arrival) and arrival > day)
+    draw.lot < lots.size and is_good_on(supply, lots[draw.lot], day)
   }
 }
 
@@ -51,11 +67,23 @@ spec fn recipe_grams(farm: Farm, batch: Batch, id: SupplyId) -> Int {
   spawn + substrate
 }
 
-// The bags hold this many grams, and one bag fewer wouldn't.
-spec fn has_just_enough(supply: Supply, source: Source, grams: Int) -> Bool {
+spec fn weight_of(supply: Supply, lots: [Lot], draws: [Draw]) -> Int {
+  draws.sum(draw => if lots.get(draw.lot)?.opened is none {
+    draw.amount * supply.bag
+  } else {
+    draw.amount
+  })
+}
+
+// How much more the batch has drawn and bought than it uses.
+spec fn surplus(supply: Supply, lots: [Lot], source: Source) -> Int {
   bought = if source.purchase is some(purchase) { purchase.bags } else { 0 }
-  bags = source.draws.sum(draw => draw.bags) + bought
-  source.grams == grams and (bags - 1) * supply.bag < grams <= bags * supply.bag
+  weight_of(supply, lots, source.draws) + bought * supply.bag - source.grams
+}
+
+// The batch has its full weight, and wouldn't with one bag fewer.
+spec fn has_just_enough(supply: Supply, lots: [Lot], source: Source) -> Bool {
+  0 <= surplus(supply, lots, source) < supply.bag
 }
 
 // The stock rules, for all the batches that are made with one supply.
@@ -68,10 +96,12 @@ pub spec fn is_sound(
 ) -> Bool {
   supply = farm.supplies.get(Int(id)) else return false
   sources.map(source => source.batch) == batches.filter(batch => recipe_grams(farm, batch, id) > 0)
-    and uses_no_bag_twice(supply, sources)
-    and every source in sources {
-      has_just_enough(supply, source, source.batch.blocks * recipe_grams(farm, source.batch, id))
-        and draws_good_bags(supply.lots, source.draws, source.batch.day)
+    and overdraws_no_lot(supply, sources)
+    and every at, source in sources {
+      lots = lots_of(supply, sources[..at])
+      source.grams == source.batch.blocks * recipe_grams(farm, source.batch, id)
+        and has_just_enough(supply, lots, source)
+        and draws_good_bags(supply, lots, source.draws, source.batch.day)
         and buys_in_time(supply, source, today)
     }
 }
@@ -82,9 +112,22 @@ pub fn buying_day(supply: Supply, today: Monday, day: Day) -> Monday? {
   if monday >= today { monday } else { none }
 }
 
-fn is_usable(lot: Lot, day: Day) -> Bool {
-  if lot.expires is some(expiry) and day >= expiry { return false }
-  day >= (lot.arrives else day)
+// Returns the first day on which the lot is no longer good, if there is one.
+pub fn spoils_on(supply: Supply, lot: Lot) -> Day? {
+  opened = lot.opened else return lot.expires
+  keeps = supply.keeps_days else return opened
+  too_old = opened + keeps + 1
+  min(too_old, lot.expires else too_old)
+}
+
+fn has_spoiled(supply: Supply, lot: Lot, day: Day) -> Bool {
+  spoils_on(supply, lot) is some(first_bad_day) and first_bad_day <= day
+}
+
+fn is_usable(supply: Supply, lot: Lot, day: Day) -> Bool {
+  not has_spoiled(supply, lot, day)
+    and day >= (lot.arrives else day)
+    and day >= (lot.opened else day)
 }
 
 fn grams_per_block(crop: Crop, id: SupplyId) -> Grams {
@@ -93,103 +136,103 @@ fn grams_per_block(crop: Crop, id: SupplyId) -> Grams {
   spawn + substrate
 }
 
-// Returns the lots' positions, with the first to expire first.
-fn by_expiry(lots: [Lot]) -> List<Size> {
+// The first lot to spoil is used first, and then the first that was opened, with sealed ones last.
+fn turn(supply: Supply, lot: Lot) -> (Day, Day) {
+  (spoils_on(supply, lot) else Int.max_value(), lot.opened else Int.max_value())
+}
+
+// Returns the positions of the supply's lots, in turn. Those that tie stay in the file's order.
+fn in_turn(supply: Supply) -> List<Size> {
   claim never panics
   claim terminates
 
-  var positions: List<Size> = List.filled_by(lots.size, index => index)
+  var positions: List<Size> = List.filled_by(supply.lots.size, index => index)
 
   // Every position is in range. `get` is for `can_allot`, which can't call a closure that may
   // panic.
-  positions.sort_by_int(index => lots.get(index)?.expires else Int.max_value())
+  positions.sort_by(index => supply.lots.get(index).map(lot => turn(supply, lot)) else (0, 0))
   positions
 }
 
-// Takes as many as it can of the bags that are wanted, trying the lots in the order given. `left`
-// counts the bags that are still in each lot.
-fn draw_bags(
-  lots: [Lot],
-  order: [Size],
-  edit left: List<Bags>,
-  day: Day,
-  wanted: Bags,
-) -> List<Draw> {
-  require left.size == lots.size
-  claim left.size == lots.size
-  claim every lot in 0..lots.size { left[lot] + drawn(result, lot) == (old left)[lot] }
-  claim result.sum(draw => draw.bags) <= wanted
-  claim draws_good_bags(lots, result, day)
-  spec start = Shelf { left: old left, missing: wanted }
-  claim after_draws(lots, order, start, day)
-    == Shelf { left, missing: wanted - result.sum(draw => draw.bags) }
+// A supply's stock while the batches draw on it. `left` has the amount that's still in each lot,
+// and `order` the positions of those that may yet be used, in turn.
+type Shelf { lots: List<Lot>, left: List<Amount>, order: List<Size> }
 
-  var draws = List<Draw>(), missing = wanted
-  for at, lot in order {
-    invariant after_draws(lots, order[..at], start, day) == Shelf { left, missing }
-    invariant missing >= 0 and missing == wanted - draws.sum(draw => draw.bags)
-
-    if missing == 0 {
-      proof no_more_is_drawn(lots, order, start, day, at)
-      break
-    }
-
-    bags = min(left[lot], missing)
-    if bags == 0 or not is_usable(lots[lot], day) { continue }
-    left[lot] -= bags
-    missing -= bags
-    draws.push(Draw { lot, bags })
+// Draws on the lots in turn until it has these grams. Also returns how many are still missing,
+// which is negative if the last bag that it opens has more than enough.
+fn Shelf.draw(edit self, supply: Supply, day: Day, grams: Grams) -> (List<Draw>, Int) {
+  var draws = List<Draw>(), missing: Int = grams
+  for lot in @order {
+    if missing <= 0 { break }
+    if @left[lot] == 0 or not is_usable(supply, @lots[lot], day) { continue }
+    is_sealed = @lots[lot].opened is none
+    amount = min(@left[lot], if is_sealed { missing.ceil_div(supply.bag) } else { missing })
+    @left[lot] -= amount
+    missing -= if is_sealed { amount * supply.bag } else { amount }
+    draws.push(Draw { lot, amount })
   }
 
-  draws
+  (draws, missing)
+}
+
+// Gives the rest of a bag that was opened on this day its turn. The lots that are empty or spoiled
+// lose theirs, or else each week's rest would slow down all the later batches.
+fn Shelf.put_back(edit self, supply: Supply, day: Day, rest: Lot) {
+  @order.retain(lot => @left[lot] > 0 and not has_spoiled(supply, @lots[lot], day))
+  @order.insert(@order.count(lot => turn(supply, @lots[lot]) <= turn(supply, rest)), @lots.size)
+  @lots.push(rest)
+  @left.push(rest.amount)
 }
 
 // Returns a source for each batch that's made with this supply, or none if a batch lacks bags that
 // can't be bought in time.
 //
 // The batches should be in order of their days. Then stock goes first to those that can't wait for
-// a delivery, and using what expires first makes it last as long as any other choice would.
+// a delivery, and using what spoils first makes it last as long as any other choice would.
 pub fn allot(farm: Farm, id: SupplyId, today: Monday, batches: [Batch]) -> List<Source>? {
   claim if result is some(sources) { is_sound(farm, id, today, batches, sources) }
   claim (result is not none) == can_allot(farm, id, today, batches)
 
   supply = farm.supplies[id]
-  order = by_expiry(supply.lots)
-  var left: List<Bags> = supply.lots.map(lot => lot.bags)
+  var shelf = Shelf {
+    lots: supply.lots,
+    left: supply.lots.map(lot => lot.amount),
+    order: in_turn(supply),
+  }
+
   var sources = List<Source>()
   for at, batch in batches {
-    invariant left.size == supply.lots.size
-    invariant left_after(farm, id, today, order, batches[..at]) is some(bags) and bags == left
-    invariant every index, lot in supply.lots {
-      left[index] + sources.sum(source => drawn(source.draws, index)) == lot.bags
-    }
-
-    invariant every source in sources {
-      has_just_enough(supply, source, source.batch.blocks * recipe_grams(farm, source.batch, id))
-    }
-
-    invariant every source in sources {
-      draws_good_bags(supply.lots, source.draws, source.batch.day)
-    }
-
-    invariant every source in sources { buys_in_time(supply, source, today) }
-
     per_block = grams_per_block(farm.crops[batch.crop], id)
     if per_block == 0 { continue }
     grams = batch.blocks * per_block
-    wanted = grams.ceil_div(supply.bag)
-    draws = draw_bags(supply.lots, order, edit left, batch.day, wanted)
-    missing = wanted - draws.sum(draw => draw.bags)
-    var purchase: Purchase? = none
+    (draws, missing) = shelf.draw(supply, batch.day, grams)
+    var purchase: Purchase? = none, spare = -missing
     if missing > 0 {
-      proof a_lack_is_final(farm, id, today, order, batches, at + 1)
-      purchase = Purchase { day: try buying_day(supply, today, batch.day), bags: missing }
+      proof a_lack_is_final(farm, id, today, in_turn(supply), batches, at + 1)
+      bags = missing.ceil_div(supply.bag)
+      purchase = Purchase { day: try buying_day(supply, today, batch.day), bags }
+      spare += bags * supply.bag
     }
 
-    sources.push(Source { batch, grams, draws, purchase })
+    var rest: Lot? = none
+    if spare > 0 and supply.keeps_days is not none {
+      expires = if missing > 0 { none } else { shelf.lots[draws[draws.size - 1].lot].expires }
+      lot = Lot { line: 0, amount: spare, expires, opened: batch.day }
+      shelf.put_back(supply, batch.day, lot)
+      rest = lot
+    }
+
+    sources.push(Source { batch, grams, draws, purchase, rest })
   }
 
   sources
+}
+
+// Returns the supply's lots, and then the rests that these batches leave in the bags they open.
+pub fn all_lots(supply: Supply, sources: [Source]) -> List<Lot> {
+  claim result == lots_of(supply, sources)
+
+  supply.lots + sources.filter_map(source => source.rest)
 }
 
 spec fn bought_for(source: Source, ordered: Int, needed: Int) -> Int {
@@ -214,23 +257,19 @@ pub fn to_buy(sources: [Source]) -> Map<(Monday, Day), Int> {
   totals
 }
 
-// Returns the number of bags in each lot that no batch takes.
+// Returns the amount that no batch takes, for each of `all_lots`.
 pub fn unused(supply: Supply, sources: [Source]) -> List<Int> {
-  claim result.size == supply.lots.size
-  claim every index, lot in supply.lots {
-    result[index] == lot.bags - sources.sum(source => drawn(source.draws, index))
+  claim result.size == lots_of(supply, sources).size
+  claim every index, lot in lots_of(supply, sources) {
+    result[index] == lot.amount - sources.sum(source => drawn(source.draws, index))
   }
 
-  var left: List<Int> = supply.lots.map(lot => lot.bags)
+  var left: List<Int> = all_lots(supply, sources).map(lot => lot.amount)
   for source in sources {
-    for draw in source.draws { left[draw.lot] -= draw.bags }
+    for draw in source.draws { left[draw.lot] -= draw.amount }
   }
 
   left
-}
-
-spec fn opened_on(source: Source, day: Int, lot: Int) -> Int {
-  if source.batch.day == day { drawn(source.draws, lot) } else { 0 }
 }
 
 spec fn bought_ahead(source: Source, day: Int) -> Int {
@@ -238,19 +277,22 @@ spec fn bought_ahead(source: Source, day: Int) -> Int {
   if purchase.day == day and source.batch.day > day { purchase.bags } else { 0 }
 }
 
-// Each lot has lost just the bags that today's batches opened. What was bought today for later
-// batches is one more lot, which doesn't expire.
+// The bags that today's batches opened have joined the lots. Each has lost just what those batches
+// took, and keeps its dates. What was bought today for later batches is one more lot, which is
+// sealed and doesn't expire.
 pub spec fn is_stock_after(supply: Supply, today: Int, sources: [Source], lots: [Lot]) -> Bool {
-  if lots.size != supply.lots.size + 1 { return false }
-  bought = lots[supply.lots.size]
-  bought.bags == sources.sum(source => bought_ahead(source, today))
+  todays = sources.filter(source => source.batch.day == today)
+  before = lots_of(supply, todays)
+  if lots.size != before.size + 1 { return false }
+  bought = lots[before.size]
+  bought.amount == sources.sum(source => bought_ahead(source, today))
     and bought.arrives is some(arrival)
     and arrival == today + supply.lead_days
     and bought.expires is none
-    and every index, lot in supply.lots {
-      lots[index].bags == lot.bags - sources.sum(source => opened_on(source, today, index))
-        and lots[index].arrives == lot.arrives
-        and lots[index].expires == lot.expires
+    and bought.opened is none
+    and every index, lot in before {
+      lots[index].amount == lot.amount - todays.sum(source => drawn(source.draws, index))
+        and lots[index] == Lot { ..lot, amount: lots[index].amount }
     }
 }
 
@@ -258,15 +300,16 @@ pub spec fn is_stock_after(supply: Supply, today: Int, sources: [Source], lots: 
 pub fn lots_after(supply: Supply, today: Monday, sources: [Source]) -> List<Lot> {
   claim is_stock_after(supply, today, sources, result)
 
-  left = unused(supply, sources.filter(source => source.batch.day == today))
-  var lots = copy supply.lots, bought = 0
-  for index, edit lot in lots { lot.bags = left[index] }
+  todays = sources.filter(source => source.batch.day == today)
+  left = unused(supply, todays)
+  var lots = all_lots(supply, todays), bought = 0
+  for index, edit lot in lots { lot.amount = left[index] }
   for source in sources {
     if source.batch.day > today and source.purchase is some(purchase) and purchase.day == today {
       bought += purchase.bags
     }
   }
 
-  lots.push(Lot { line: 0, bags: bought, arrives: today + supply.lead_days })
+  lots.push(Lot { line: 0, amount: bought, arrives: today + supply.lead_days })
   lots
 }

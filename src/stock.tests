@@ -4,15 +4,15 @@ import ./helpers { day, recipes }
 
 // Allots oyster spawn to batches of oyster, each given as its blocks and its date. Today is
 // 2027-01-04. A bag of spawn makes four blocks, and takes ten days to come.
-fn spawn_for(stock: Str, starts: [(Int, Str)]) -> List<Source>? {
-  farm = farm_file.parse("{recipes}[stock]\n{stock}")
+fn spawn_for(stock: Str, starts: [(Int, Str)], setup: Str = recipes) -> List<Source>? {
+  farm = farm_file.parse("{setup}[stock]\n{stock}")
   crop = CropId.at(farm.crops, 0)
   batches = starts.map(((blocks, date)) => Batch { crop, blocks, day: day(date) })
   allot(farm, SupplyId.at(farm.supplies, 0), day("2027-01-04"), batches)
 }
 
-fn draws_for(stock: Str, starts: [(Int, Str)]) -> List<List<Draw>>? {
-  spawn_for(stock, starts).map(sources => sources.map(source => source.draws))
+fn draws_for(stock: Str, starts: [(Int, Str)], setup: Str = recipes) -> List<List<Draw>>? {
+  spawn_for(stock, starts, setup).map(sources => sources.map(source => source.draws))
 }
 
 test "a purchase is rounded up to whole bags, and made on the last Monday that will do" {
@@ -38,7 +38,7 @@ test "bags on order count from the day that they arrive" {
   expect spawn_for("{lot} 2027-01-12", [(4, "2027-01-11")]) is none
 }
 
-test "an opened bag isn't used again" {
+test "an opened bag isn't used again, unless its supply keeps" {
   starts = [(1, "2027-01-04"), (1, "2027-01-11")]
   expect spawn_for("oyster spawn | 1 bag | expires 2027-06-01", starts) is none
 }
@@ -46,12 +46,50 @@ test "an opened bag isn't used again" {
 test "what expires first is used first" {
   stock = "oyster spawn | 2 bags | expires 2027-06-01\noyster spawn | 1 bag | expires 2027-01-06"
   expect draws_for(stock, [(8, "2027-01-04"), (4, "2027-01-11")])
-    == [[Draw { lot: 1, bags: 1 }, Draw { lot: 0, bags: 1 }], [Draw { lot: 0, bags: 1 }]]
+    == [[Draw { lot: 1, amount: 1 }, Draw { lot: 0, amount: 1 }], [Draw { lot: 0, amount: 1 }]]
 }
 
 test "only what stock can't cover is bought" {
   expect spawn_for("oyster spawn | 2 bags | expires 2027-06-01", [(20, "2027-02-01")])
       is some([source])
-    and source.draws == [Draw { lot: 0, bags: 2 }]
+    and source.draws == [Draw { lot: 0, amount: 2 }]
     and source.purchase == Purchase { day: day("2027-01-18"), bags: 3 }
+}
+
+fn keeping(days: Int) -> Text {
+  recipes.replace("10 days | Spore Co", "10 days | Spore Co | keeps {days} days")
+}
+
+test "the rest of a bag is good through its keeping time, but not on its expiry date" {
+  (keeps, expiry, is_enough) =
+    each((7, "2027-01-12", true), (6, "2027-01-12", false), (7, "2027-01-11", false))
+  starts = [(1, "2027-01-04"), (3, "2027-01-11")]
+  sources = spawn_for("oyster spawn | 1 bag | expires {expiry}", starts, keeping(keeps))
+  expect (sources is not none) == is_enough
+}
+
+test "a bag that keeps 0 days is shared on its day, and gives no more than it holds" {
+  stock = "oyster spawn | 1 bag | expires 2027-06-01"
+  expect draws_for(stock, [(1, "2027-01-04"), (3, "2027-01-04")], keeping(0))
+    == [[Draw { lot: 0, amount: 1 }], [Draw { lot: 1, amount: 750 }]]
+  expect draws_for(stock, [(1, "2027-01-04"), (4, "2027-01-04")], keeping(0)) is none
+}
+
+test "a sealed bag goes ahead of an opened one only if it spoils sooner" {
+  (expiry, draw) =
+    each(("2027-01-18", Draw { lot: 1, amount: 1 }), ("2027-01-19", Draw { lot: 2, amount: 250 }))
+  stock = "oyster spawn | 1 bag | expires 2027-06-01\n"
+    + "oyster spawn | 1 bag | expires {expiry} | arrives 2027-01-11"
+  expect draws_for(stock, [(1, "2027-01-04"), (1, "2027-01-11")], keeping(14))
+    == [[Draw { lot: 0, amount: 1 }], [draw]]
+}
+
+test "the rest of a bought bag doesn't expire, and only what's still missing is bought" {
+  stock = "oyster spawn | 1 bag | expires 2027-01-19"
+  expect spawn_for(stock, [(5, "2027-01-18"), (7, "2027-01-25")], keeping(7))
+      is some([first, second])
+    and first.rest == Lot { line: 0, amount: 750, opened: day("2027-01-18") }
+    and second.draws == [Draw { lot: 1, amount: 750 }]
+    and second.purchase == Purchase { day: day("2027-01-11"), bags: 1 }
+    and second.rest is none
 }

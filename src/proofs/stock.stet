@@ -1,51 +1,82 @@
 // Says just when `allot` finds the bags, and shows that only some of the batches decide that.
 part of stock
 
-// The bags in each lot, and how many a batch still wants.
-spec data Shelf { left: List<Int>, missing: Int }
+import time
 
-spec fn is_good_on(lot: Lot, day: Int) -> Bool {
-  not (lot.expires is some(expiry) and expiry <= day)
-    and not (lot.arrives is some(arrival) and arrival > day)
+// A shelf, and the grams that the latest batch still wanted. `last` is the lot that it drew on
+// last.
+spec data Tally {
+  lots: List<Lot>,
+  left: List<Int>,
+  order: List<Int>,
+  missing: Int = 0,
+  last: Int = -1,
 }
 
-// The shelf once a batch has taken all that it can from the lots in `order`.
-spec fn after_draws(lots: [Lot], order: [Size], start: Shelf, day: Int) -> Shelf {
+// The tally once a batch has taken all that it can from the first `count` lots in turn.
+spec fn after_draws(supply: Supply, start: Tally, day: Int, count: Int) -> Tally {
   claim result.left.size == start.left.size
 
-  at = order.last() else return start
-  shelf = after_draws(lots, order[..order.size - 1], start, day)
-  if not (at < shelf.left.size and at < lots.size and is_good_on(lots[at], day)) { return shelf }
-  bags = min(shelf.left[at], shelf.missing)
-  Shelf { left: shelf.left.with_item_at(at, shelf.left[at] - bags), missing: shelf.missing - bags }
-}
+  if count <= 0 or count > start.order.size { return start }
+  tally = after_draws(supply, start, day, count - 1)
+  at = start.order[count - 1]
+  if not (0 <= at < tally.left.size and at < start.lots.size) { return tally }
+  if tally.missing <= 0 or tally.left[at] == 0 or not is_good_on(supply, start.lots[at], day) {
+    return tally
+  }
 
-proof fn no_more_is_drawn(lots: [Lot], order: [Size], start: Shelf, day: Int, done: Int) {
-  require 0 <= done <= order.size
-  require after_draws(lots, order[..done], start, day).missing == 0
-  require every bags in after_draws(lots, order[..done], start, day).left { bags >= 0 }
-  claim after_draws(lots, order, start, day) == after_draws(lots, order[..done], start, day)
-
-  if done < order.size {
-    no_more_is_drawn(lots, order[..order.size - 1], start, day, done)
+  is_sealed = start.lots[at].opened is none
+  amount =
+    min(tally.left[at], if is_sealed { tally.missing.ceil_div(supply.bag) } else { tally.missing })
+  Tally {
+    ..tally,
+    left: tally.left.with_item_at(at, tally.left[at] - amount),
+    missing: tally.missing - if is_sealed { amount * supply.bag } else { amount },
+    last: at,
   }
 }
 
-// The bags in each lot after these batches, or none if one lacks bags that can't be bought in time.
+spec fn after_putting_back(supply: Supply, tally: Tally, day: Day, rest: Lot) -> Tally {
+  kept = tally.order.filter(
+    at => tally.left.get(at) is some(left)
+      and left > 0
+      and tally.lots.get(at) is some(lot)
+      and not has_spoiled(supply, lot, day)
+  )
+  place =
+    kept.count(at => tally.lots.get(at) is some(lot) and turn(supply, lot) <= turn(supply, rest))
+  Tally {
+    lots: tally.lots + [rest],
+    left: tally.left + [Int(rest.amount)],
+    order: kept[..place] + [tally.lots.size] + kept[place..],
+  }
+}
+
+// The tally after these batches, or none if one lacks bags that can't be bought in time.
 spec fn left_after(
   farm: Farm,
   id: SupplyId,
   today: Int,
   order: [Size],
   batches: [Batch],
-) -> List<Int>? {
+) -> Tally? {
   supply = farm.supplies.get(Int(id)) else return none
-  batch = batches.last() else return supply.lots.map(lot => Int(lot.bags))
-  left = left_after(farm, id, today, order, batches[..batches.size - 1]) else return none
-  if recipe_grams(farm, batch, id) == 0 { return left }
-  missing = (batch.blocks * recipe_grams(farm, batch, id)).ceil_div(supply.bag)
-  shelf = after_draws(supply.lots, order, Shelf { left, missing }, batch.day)
-  if shelf.missing > 0 and batch.day < today + supply.lead_days { none } else { shelf.left }
+  batch = batches.last() else return Tally {
+    lots: supply.lots,
+    left: supply.lots.map(lot => Int(lot.amount)),
+    order: order.map(at => Int(at)),
+  }
+
+  before = left_after(farm, id, today, order, batches[..batches.size - 1]) else return none
+  if recipe_grams(farm, batch, id) == 0 { return before }
+  start = Tally { ..before, missing: batch.blocks * recipe_grams(farm, batch, id), last: -1 }
+  tally = after_draws(supply, start, batch.day, start.order.size)
+  if tally.missing > 0 and batch.day < today + supply.lead_days { return none }
+  spare = (-tally.missing).floor_mod(supply.bag)
+  if spare == 0 or supply.keeps_days is none { return tally }
+  opened = time.DayNumber.of(batch.day) else return tally
+  expires = if tally.missing > 0 { none } else { tally.lots.get(tally.last)?.expires }
+  after_putting_back(supply, tally, batch.day, Lot { line: 0, amount: spare, expires, opened })
 }
 
 proof fn a_lack_is_final(
@@ -69,7 +100,7 @@ proof fn a_lack_is_final(
 pub spec fn can_allot(farm: Farm, id: SupplyId, today: Int, batches: [Batch]) -> Bool {
   opaque
   supply = farm.supplies.get(Int(id)) else return false
-  left_after(farm, id, today, by_expiry(supply.lots), batches) is not none
+  left_after(farm, id, today, in_turn(supply), batches) is not none
 }
 
 // The batch is made with this supply, and starts before a purchase could arrive.
@@ -102,7 +133,7 @@ pub proof fn only_early_batches_can_lack(farm: Farm, id: SupplyId, today: Int, b
     == can_allot(farm, id, today, batches.filter(batch => needs_stock(farm, id, today, batch)))
 
   if farm.supplies.get(Int(id)) is some(supply) {
-    early_ones_decide(farm, id, today, by_expiry(supply.lots), batches)
+    early_ones_decide(farm, id, today, in_turn(supply), batches)
   }
 }
 
