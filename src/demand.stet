@@ -92,6 +92,14 @@ pub fn starting_in(farm: Farm, first_week: WeekNumber) -> Demand {
     fail Mistake { line: late.line, message: "a growing batch can't start after {first_week}" }
   }
 
+  // The file can't know what will be left in a bag that's opened in a later week.
+  late_bags = farm.supplies.flat_map(
+    supply => supply.lots.filter(lot => lot.opened is some(day) and day >= today + 7)
+  )
+  if late_bags.map(lot => lot.line).min() is some(line) {
+    fail Mistake { line, message: "a bag in stock can't have been opened after {first_week}" }
+  }
+
   // The calendar's last week ends in the year 10000, on days that can't be printed.
   for growing in farm.growing {
     if farm.crops[growing.batch.crop].flushes.any(

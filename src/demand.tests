@@ -54,6 +54,16 @@ test "a growing batch may have started in the first week, but no later" {
   }
 }
 
+test "a bag may have been opened in the first week, but no later" {
+  stock =
+    "[supplies]\nstraw | substrate | 9 kg | 0 days | Mill | keeps 9 days\n[stock]\nstraw | 4 kg"
+  expect demand_for("{stock} | opened 2027-01-10", "2027-W01").orders.is_empty()
+  expect demand_for("{stock} | opened 2027-01-11", "2027-W01") fails Mistake {
+    line: 15,
+    message: "a bag in stock can't have been opened after 2027-W01",
+  }
+}
+
 expect demand_for("", "9999-W01") fails :past_year_9999
 
 test "a flush may come on the last day of 9999, but no later" {

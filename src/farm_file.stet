@@ -1,10 +1,11 @@
 // Reads the farm file. README.md describes its format.
 import unicode
 import ./farm {
-  Batch, Booking, Crop, CropId, Days, Farm, Flush, Flushes, Growing, Ingredient, Kind, Lot, Supply,
-  SupplyId,
+  Amount, Batch, Booking, Crop, CropId, Days, Farm, Flush, Flushes, Growing, Ingredient, Kind, Lot,
+  Supply, SupplyId,
 }
 import ./rows { Row }
+import ./weights { kg }
 
 pub fn parse(text: Str) -> Farm {
   all = rows.split(text)
@@ -60,21 +61,47 @@ fn parse_keeps(row: Row, cell: Str) -> Days {
 
 fn add_lot(edit farm: Farm, row: Row) {
   id = find_supply(farm, row, row.cells[0])
-  var lot = Lot { line: row.line, amount: row.count("bag", row.cells[1]) }
+  is_weight = weights.parse(row.cells[1]) is not none
+  is_opened = row.cells[2..].any(cell => cell.starts_with("opened "))
+  if is_weight and not is_opened {
+    fail row.mistake(
+      "a weight is for an opened bag, which needs its date, as in | opened 2027-01-04"
+    )
+  }
+
+  amount: Amount = if is_opened { row.weight(row.cells[1]) } else { row.count("bag", row.cells[1]) }
+  var lot = Lot { line: row.line, amount }
   for cell in row.cells[2..] {
     match cell.cut(' ') {
       ("expires", some(date)) if lot.expires is none => lot.expires = row.date(date.trim())
       ("arrives", some(date)) if lot.arrives is none => lot.arrives = row.date(date.trim())
-      else => fail row.expected("expires DATE or arrives DATE, at most once each", cell)
+      ("opened", some(date)) if lot.opened is none => lot.opened = row.date(date.trim())
+      else =>
+        fail row.expected("expires DATE, arrives DATE or opened DATE, at most once each", cell)
     }
   }
 
   edit supply = farm.supplies[id]
+  if is_opened { check_opened_bag(supply, lot, row) }
   if supply.kind is :spawn and lot.expires is none {
     fail row.mistake("spawn needs its expiry date, as in | expires 2027-02-01")
   }
 
   supply.lots.push(lot)
+}
+
+fn check_opened_bag(supply: Supply, lot: Lot, row: Row) {
+  if supply.keeps_days is none {
+    fail row.mistake("an opened bag needs its supply's row to end as in | keeps 60 days")
+  }
+
+  if lot.amount > supply.bag {
+    fail row.mistake("an opened bag can't weigh more than a full one, which is {kg(supply.bag)}")
+  }
+
+  if lot.arrives is not none {
+    fail row.mistake("an opened bag is here already, so it can't arrive")
+  }
 }
 
 fn add_crop(edit farm: Farm, row: Row, flush_rows: [Row]) {

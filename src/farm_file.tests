@@ -33,6 +33,39 @@ test "stock is read, even before its supply and in another case" {
     == [Lot { line: 3, amount: 3, expires: day("2027-03-01"), arrives: day("2027-01-08") }]
 }
 
+const keeping = recipes
+  .replace("Spore Co\nshiitake", "Spore Co | keeps 7 days\nshiitake")
+  .replace("The Mill", "The Mill | keeps 60 days")
+
+test "an opened bag is read, with its dates in either order" {
+  dates = each("opened 2027-01-04 | expires 2027-03-01", "expires 2027-03-01 | opened 2027-01-04")
+  farm =
+    parse("{keeping}[stock]\noyster spawn | 400 g | {dates}\nsawdust | 10 kg | opened 2026-12-21")
+  expect farm.supplies[0].lots
+    == [Lot { line: 13, amount: 400, expires: day("2027-03-01"), opened: day("2027-01-04") }]
+  expect farm.supplies[2].lots == [Lot { line: 14, amount: 10_000, opened: day("2026-12-21") }]
+}
+
+test "a mistake in an opened bag is reported with its line" {
+  (row, message) = each(
+    (
+      "shiitake spawn | 1 g | opened 2027-01-04 | expires 2027-03-01",
+      "an opened bag needs its supply",
+    ),
+    ("sawdust | 10.001 kg | opened 2027-01-04", "an opened bag can't weigh more"),
+    ("sawdust | 1 kg | arrives 2027-01-01 | opened 2027-01-04", "an opened bag is here already"),
+    ("sawdust | 1 kg | opened 2027-01-04 | expires 2027-03-01 | arrives 2027-01-01", "a row of"),
+    ("sawdust | 1 kg", "a weight is for an opened bag"),
+    ("sawdust | 1 kg | expires 2027-03-01", "a weight is for an opened bag"),
+    ("sawdust | 1 bag | opened 2027-01-04", "expected a weight"),
+    ("sawdust | 0 kg | opened 2027-01-04", "expected a weight"),
+    ("sawdust | 1 kg | opened Monday", "expected a date"),
+    ("sawdust | 1 kg | opened 2027-01-04 | opened 2027-01-05", "expected expires DATE"),
+    ("oyster spawn | 1 kg | opened 2027-01-04", "spawn needs its expiry date"),
+  )
+  expect mistake_in("{keeping}[stock]\n{row}").starts_with("13: {message}")
+}
+
 test "growing batches and orders are read" {
   farm = parse(
     recipes + """

@@ -5,13 +5,13 @@ import ./calendar { Day, WeekNumber }
 import ./farm { Count, Days, Mistake }
 import ./weights { Weight }
 
-pub table Section | columns: Str                                         | min_cells: Int                  | max_cells: Int {
-  supplies        | "name | spawn or substrate | bag size | lead time | supplier | maybe keeps N days" | 5 | 6
-  crops           | "name | spawn | spawn per block | substrate | substrate per block" | 5                 | 5
-  flushes         | "crop | days after inoculation | yield per block"    | 3                               | 3
-  stock           | "supply | bags, and then any of | expires DATE | arrives DATE" | 2                     | 4
-  growing         | "crop | blocks | date inoculated"                    | 3                               | 3
-  orders          | "restaurant | crop | weight | WEEK, or WEEK to WEEK" | 4                               | 4
+pub table Section | columns: Str                                         | min_cells: Int                         | max_cells: Int {
+  supplies        | "name | spawn or substrate | bag size | lead time | supplier | maybe keeps N days" | 5        | 6
+  crops           | "name | spawn | spawn per block | substrate | substrate per block" | 5                        | 5
+  flushes         | "crop | days after inoculation | yield per block"    | 3                                      | 3
+  stock           | "supply | bags or a weight, and up to two of | expires DATE | arrives DATE | opened DATE" | 2 | 4
+  growing         | "crop | blocks | date inoculated"                    | 3                                      | 3
+  orders          | "restaurant | crop | weight | WEEK, or WEEK to WEEK" | 4                                      | 4
 }
 
 // It has as many cells as its section allows, and none is blank.

@@ -120,16 +120,17 @@ fn past_order_notes(demand: Demand) -> List<Text> {
   ["Orders for weeks before {date(demand.today)} are left out ({noun} {lines})."]
 }
 
-// Names the stock that goes unused, and expires by the plan's last day.
+// Names the file's stock that goes unused, and spoils by the plan's last day.
 fn expiry_notes(farm: Farm, plan: Plan, until: Day) -> List<Text> {
   var notes = List<Text>()
   for allotment in plan.allotments {
     supply = farm.supplies[allotment.supply]
     unused = stock.unused(supply, allotment.sources)
     for index, lot in supply.lots {
-      if unused[index] > 0 and lot.expires is some(expiry) and expiry <= until {
+      if unused[index] > 0 and stock.spoils_on(supply, lot) is some(expiry) and expiry <= until {
+        amount = if lot.opened is none { bags(unused[index]) } else { kg(unused[index]) }
         notes.push(
-          "Unused at expiry on {date(expiry)}: {bags(unused[index])} of {supply.name} (line {lot.line})."
+          "Unused at expiry on {date(expiry)}: {amount} of {supply.name} (line {lot.line})."
         )
       }
     }
@@ -201,7 +202,8 @@ fn batch_rows(farm: Farm, lots: [List<Lot>], sources: Sources, batch: Batch) -> 
 
 fn origin(lot: Lot, amount: Int) -> Text {
   opened = lot.opened else return "{bags(amount)} from stock (line {lot.line})"
-  "{kg(amount)} from the bag opened {date(opened)}"
+  listed = if lot.line > 0 { " (line {lot.line})" } else { "" }
+  "{kg(amount)} from the bag opened {date(opened)}{listed}"
 }
 
 fn origins(lots: [Lot], source: Source) -> Text {

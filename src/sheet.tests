@@ -1,8 +1,8 @@
 import ./farm_file
 import ./helpers { recipes, week }
 
-fn sheets_for(rows: Str, max_weeks: Int? = none) -> Text {
-  farm = farm_file.parse(recipes + rows)
+fn sheets_for(rows: Str, max_weeks: Int? = none, setup: Str = recipes) -> Text {
+  farm = farm_file.parse(setup + rows)
   wanted = demand.starting_in(farm, week("2026-W52"))
   render(farm, wanted, plan.make(farm, wanted.today, wanted.orders), max_weeks)
 }
@@ -150,10 +150,33 @@ test "a plan may buy more bags today than a row of the file can hold" {
   expect text.contains("Buy\n  1,250,000 bags  oyster spawn") and not text.contains("At risk")
 }
 
+const sawdust_keeps = recipes.replace("The Mill", "The Mill | keeps 7 days")
+
 test "a batch names the opened bag that it takes from, and buys only the rest" {
   rows = "[orders]\nAnna | oyster | 3 kg | 2027-W04 to 2027-W05"
-  farm = farm_file.parse(recipes.replace("The Mill", "The Mill | keeps 7 days") + rows)
-  wanted = demand.starting_in(farm, week("2026-W52"))
-  text = render(farm, wanted, plan.make(farm, wanted.today, wanted.orders), none)
+  text = sheets_for(rows, setup: sawdust_keeps)
   expect text.contains("6 kg      4 kg from the bag opened 2027-01-04, 1 bag bought 2027-01-04\n")
+}
+
+test "only a bag that the file lists as opened is named by its line, and noted if it's not emptied" {
+  rows = """
+    [stock]
+    sawdust | 3 kg  | opened 2026-12-20
+    sawdust | 1 bag | expires 2026-12-22
+    sawdust | 5 kg  | opened 2026-12-01
+    sawdust | 1 kg  | opened 2026-12-14
+    sawdust | 2 kg  | opened 2026-12-27 | expires 2026-12-31
+    [orders]
+    Anna | shiitake | 6 kg | 2027-W09
+    """
+  text = sheets_for(rows, setup: sawdust_keeps)
+  expect text.contains(
+    "1 kg from the bag opened 2026-12-14 (line 16), 1 bag from stock (line 14), "
+      + "1 kg from the bag opened 2026-12-20 (line 13)\n"
+  )
+  expect text.lines().filter(line => line.contains("Unused")) == [
+    "  Unused at expiry on 2026-12-28: 2 kg of sawdust (line 13).",
+    "  Unused at expiry on 2026-12-09: 5 kg of sawdust (line 15).",
+    "  Unused at expiry on 2026-12-31: 2 kg of sawdust (line 17).",
+  ]
 }

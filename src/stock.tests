@@ -93,3 +93,22 @@ test "the rest of a bought bag doesn't expire, and only what's still missing is 
     and second.purchase == Purchase { day: day("2027-01-11"), bags: 1 }
     and second.rest is none
 }
+
+test "a bag that the file lists as opened is good from that day through its keeping time" {
+  (opened, is_good) =
+    each(("2027-01-05", false), ("2027-01-04", true), ("2026-12-28", true), ("2026-12-27", false))
+  stock = "oyster spawn | 250 g | opened {opened} | expires 2027-06-01"
+  expect (spawn_for(stock, [(1, "2027-01-04")], keeping(7)) is not none) == is_good
+}
+
+test "a tie goes to the bag opened earliest, with sealed ones last, and then to the first listed" {
+  rows = [
+    "1 bag",
+    "250 g | opened 2027-01-02",
+    "250 g | opened 2027-01-01",
+    "250 g | opened 2027-01-01",
+  ]
+  stock = rows.map(row => "oyster spawn | {row} | expires 2027-01-06").join("\n")
+  expect draws_for(stock, [(4, "2027-01-04")], keeping(7)) is some([draws])
+    and draws.map(draw => draw.lot) == [2, 3, 1, 0]
+}
