@@ -191,8 +191,10 @@ fn load_calendar(farm: Farm, first_week: WeekNumber) -> Calendar {
     last = max(last, booking.last.year)
   }
 
-  // A flush or a purchase can come after the last order. The shortest year has 364 days.
+  // A flush, a purchase or an opened bag's last good day can come after the last order. The
+  // shortest year has 364 days.
   waits = farm.supplies.map(supply => supply.lead_days)
+    + farm.supplies.filter_map(supply => supply.keeps_days)
     + farm.crops.flat_map(crop => crop.flushes.map(flush => flush.days))
   extra_years = (waits.max() else 0).ceil_div(364)
   Calendar.load(first, Year.of(last + extra_years) else fail OffCalendar.past_year_9999)

@@ -32,6 +32,7 @@ pub fn render(farm: Farm, demand: Demand, plan: Plan, max_weeks: Int?) -> Text {
   harvests = plan.harvests.sorted_by(each => each.day).group_by(each => monday_of(each.day))
   deliveries = plan.deliveries.group_by(each => each.order.monday)
   purchases = purchase_rows(farm, plan)
+  left_over = left_over_rows(farm, plan)
   sources = sources_by_batch(plan)
   lots = plan.allotments.map(each => stock.all_lots(farm.supplies[each.supply], each.sources))
   for week in weeks.first_items(max_weeks else weeks.size) {
@@ -40,6 +41,7 @@ pub fn render(farm: Farm, demand: Demand, plan: Plan, max_weeks: Int?) -> Text {
     started = batches.get(week.monday) else []
     tasks = section("Buy", purchases.get(week.monday) else [])
       + section("Inoculate", started.flat_map(batch => batch_rows(farm, lots, sources, batch)))
+      + section("Left over", left_over.get(week.monday) else [])
       + section("Pick", picked.filter(each => each.grams > 0).map(each => harvest_row(farm, each)))
       + section("Deliver", due.map(each => delivery_row(farm, each)))
       + section("Spare", spare_rows(farm, picked, due))
@@ -213,6 +215,21 @@ fn origins(lots: [Lot], source: Source) -> Text {
   }
 
   parts.join(", ")
+}
+
+fn left_over_rows(farm: Farm, plan: Plan) -> Map<Day, Rows> {
+  var rows = Map<Day, Rows>()
+  for allotment in plan.allotments {
+    supply = farm.supplies[allotment.supply]
+    for (day, bag) in stock.left_over(supply, allotment.sources) {
+      (some(opened), some(first_bad_day)) = (bag.opened, stock.spoils_on(supply, bag))
+        else panic("what's left over is in an opened bag, which doesn't keep forever")
+      dates = "opened {date(opened)}, good through {date(first_bad_day - 1)}"
+      rows.get_or_insert(day, []).push([supply.name, kg(bag.amount), dates])
+    }
+  }
+
+  rows
 }
 
 const weekdays: [Str; 7] = ["Mon", "Tue", "Wed", "Thu", "Fri", "Sat", "Sun"]

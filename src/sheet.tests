@@ -1,9 +1,14 @@
 import ./farm_file
 import ./helpers { recipes, week }
 
-fn sheets_for(rows: Str, max_weeks: Int? = none, setup: Str = recipes) -> Text {
+fn sheets_for(
+  rows: Str,
+  max_weeks: Int? = none,
+  setup: Str = recipes,
+  from: Str = "2026-W52",
+) -> Text {
   farm = farm_file.parse(setup + rows)
-  wanted = demand.starting_in(farm, week("2026-W52"))
+  wanted = demand.starting_in(farm, week(from))
   render(farm, wanted, plan.make(farm, wanted.today, wanted.orders), max_weeks)
 }
 
@@ -179,4 +184,32 @@ test "only a bag that the file lists as opened is named by its line, and noted i
     "  Unused at expiry on 2026-12-09: 5 kg of sawdust (line 15).",
     "  Unused at expiry on 2026-12-31: 2 kg of sawdust (line 17).",
   ]
+}
+
+test "a bag is left over only on the days that it's drawn on, after Inoculate and before Pick" {
+  rows = """
+    [stock]
+    sawdust | 7 kg | opened 2026-12-21
+    sawdust | 9 kg | opened 2026-12-22
+    [growing]
+    oyster | 1 block | 2026-11-30
+    [orders]
+    Anna | shiitake | 1 kg | 2027-W09
+    """
+  text = sheets_for(rows, setup: sawdust_keeps)
+  expect text.contains(
+    "Left over\n  sawdust  5 kg  opened 2026-12-21, good through 2026-12-28\nPick\n"
+  )
+  expect text.count("Left over") == 1
+}
+
+test "a bag may keep ten years, but a plan whose bag could outlast the year 9999 is refused" {
+  setup = recipes.replace("The Mill", "The Mill | keeps 3650 days")
+  expect sheets_for("[orders]\nAnna | oyster | 1 kg | 9988-W52", setup: setup, from: "9988-W45")
+    .contains("opened 9988-12-05, good through 9998-12-03\n")
+  expect sheets_for(
+    "[orders]\nAnna | oyster | 1 kg | 9990-W10",
+    setup: setup,
+    from: "9990-W01",
+  ) fails :past_year_9999
 }

@@ -272,6 +272,32 @@ pub fn unused(supply: Supply, sources: [Source]) -> List<Int> {
   left
 }
 
+// Returns each bag that a day's batches draw on and don't empty, with that day and what's left in
+// it that evening. Only a supply that keeps has any.
+pub fn left_over(supply: Supply, sources: [Source]) -> List<(Day, Lot)> {
+  var lots = copy supply.lots, bags = List<(Day, Lot)>()
+  for days_sources in sources.chunks_by(source => source.batch.day) {
+    var used = Set<Size>()
+    for source in days_sources {
+      for draw in source.draws {
+        lots[draw.lot].amount -= draw.amount
+        if lots[draw.lot].opened is not none { used.add(draw.lot) }
+      }
+
+      if source.rest is some(rest) {
+        used.add(lots.size)
+        lots.push(rest)
+      }
+    }
+
+    for lot in used {
+      if lots[lot].amount > 0 { bags.push((days_sources[0].batch.day, lots[lot])) }
+    }
+  }
+
+  bags
+}
+
 spec fn bought_ahead(source: Source, day: Int) -> Int {
   purchase = source.purchase else return 0
   if purchase.day == day and source.batch.day > day { purchase.bags } else { 0 }
