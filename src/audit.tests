@@ -162,17 +162,48 @@ test "every order in the file is delivered from that week's picking, or marked s
     }
 }
 
-// Bags of one supply. `origin` is how a row under Inoculate names them.
-data Pile { supply: Text, origin: Text, bags: Int, good_from: Day, good_until: Day }
+// Sealed bags of one supply, or the grams in one opened bag. `line` is none unless it's in the
+// file.
+data Pile {
+  supply: Text,
+  amount: Int,
+  good_from: Day,
+  good_until: Day,
+  line: Int? = none,
+  bought: Day? = none,
+  opened: Day? = none,
+  last_used: Day? = none,
+}
 
 fn stock_piles(supply: Supply) -> List<Pile> {
-  supply.lots.map(lot => Pile {
-    supply: supply.name,
-    origin: "from stock (line {lot.line})",
-    bags: lot.amount,
-    good_from: lot.arrives else Int.min_value(),
-    good_until: lot.expires.map(expiry => expiry - 1) else Int.max_value(),
+  supply.lots.map(lot => {
+    var pile = Pile {
+      supply: supply.name,
+      amount: lot.amount,
+      good_from: lot.arrives else Int.min_value(),
+      good_until: lot.expires.map(expiry => expiry - 1) else Int.max_value(),
+      line: lot.line,
+    }
+
+    if lot.opened is some(opened) and supply.keeps_days is some(keeps) {
+      pile.opened = opened
+      pile.good_from = opened
+      pile.good_until = min(pile.good_until, opened + keeps)
+    }
+
+    pile
   })
+}
+
+fn Pile.measure(self, amount: Int) -> Text {
+  if @opened is none { bags(amount) } else { kg(amount) }
+}
+
+// How a row under Inoculate names it.
+fn Pile.origin(self) -> Text {
+  if @bought is some(monday) { return "bought {date(monday)}" }
+  name = if @opened is some(opened) { "the bag opened {date(opened)}" } else { "stock" }
+  if @line is some(line) { "from {name} (line {line})" } else { "from {name}" }
 }
 
 // What's bought has to be used on the day that it's for, within a week of its arrival.
@@ -185,28 +216,67 @@ fn buy(farm: Farm, monday: Day, cells: [Text]) -> Pile {
   expect number(cells[0]) > 0 and arrival <= needed < arrival + 7
   Pile {
     supply: supply.name,
-    origin: "bought {date(monday)}",
-    bags: number(cells[0]),
+    amount: number(cells[0]),
     good_from: needed,
     good_until: needed,
+    bought: monday,
   }
 }
 
-// Takes the bags that a batch's row names. They have to be there, be good, and be just enough.
-fn open_bags(edit shelf: List<Pile>, supply: Supply, grams: Int, monday: Day, cells: [Text]) {
-  expect cells[..2] == [supply.name, kg(grams)]
-  var opened = 0
-  for part in cells[2].split_text(", ") {
-    count = number(part)
-    at = shelf.find_where(
-      pile => pile.supply == supply.name and part == "{bags(count)} {pile.origin}"
-    ) else panic("those bags were never in stock or bought")
-    expect 0 < count <= shelf[at].bags and shelf[at].good_from <= monday <= shelf[at].good_until
-    shelf[at].bags -= count
-    opened += count
+// Returns the good pile whose turn it is. What was bought comes only when there's no other.
+fn next_pile(shelf: [Pile], supply: Supply, monday: Day) -> Int {
+  List
+      .filled_by(shelf.size, at => at)
+      .filter(at => shelf[at].supply == supply.name and shelf[at].amount > 0)
+      .filter(at => shelf[at].good_from <= monday <= shelf[at].good_until)
+      .min_by(at => {
+        pile = shelf[at]
+        (pile.bought is not none, pile.good_until, pile.opened else Int.max_value(), at)
+      })
+    else panic("the batch has too few good bags")
+}
+
+// Takes a batch's grams from the piles in turn, and returns what its row should name.
+fn use_bags(edit shelf: List<Pile>, supply: Supply, grams: Int, monday: Day) -> Text {
+  var missing = grams, parts = List<Text>()
+  while missing > 0 {
+    edit pile = shelf[next_pile(shelf, supply, monday)]
+    before = pile.amount
+    while missing > 0 and pile.amount > 0 {
+      pile.amount -= 1
+      missing -= if pile.opened is none { supply.bag } else { 1 }
+    }
+
+    pile.last_used = monday
+    parts.push("{pile.measure(before - pile.amount)} {pile.origin()}")
+    if missing < 0 and supply.keeps_days is some(keeps) {
+      sealed_until = if pile.bought is none { pile.good_until } else { Int.max_value() }
+      shelf.push(Pile {
+        supply: supply.name,
+        amount: -missing,
+        good_from: monday,
+        good_until: min(sealed_until, monday + keeps),
+        opened: monday,
+        last_used: monday,
+      })
+    }
   }
 
-  expect (opened - 1) * supply.bag < grams <= opened * supply.bag
+  parts.join(", ")
+}
+
+fn left_over(farm: Farm, shelf: [Pile], monday: Day) -> List<List<Text>> {
+  var rows = List<List<Text>>()
+  for supply in farm.supplies {
+    for pile in shelf.filter(each => each.supply == supply.name and each.last_used == monday) {
+      if pile.amount > 0 and pile.opened is some(opened) {
+        dates = "opened {date(opened)}, good through {date(pile.good_until)}"
+        rows.push([supply.name, kg(pile.amount), dates])
+      }
+    }
+  }
+
+  rows
 }
 
 // Edits the file as README.md says to, once the first sheet has been followed.
@@ -214,7 +284,12 @@ fn next_mondays_file(file: FarmFile, first: Page) -> FarmFile {
   var lines = file.text.lines().map(line => Text(line))
   for cells in first.under("Inoculate") {
     for part in cells[2].split_text(", ") {
-      (_, some(line)) = part.trim_suffix(")").cut_text("from stock (line ") else continue
+      (_, some(line)) = part.trim_suffix(")").cut_text("(line ") else continue
+      if part.contains("from the bag opened") {
+        lines[number(line) - 1] = "# drawn on"
+        continue
+      }
+
       var row = lines[number(line) - 1].split_text(" | ").map(cell => Text(cell))
       row[1] = bags(number(row[1]) - number(part))
       lines[number(line) - 1] = row.join(" | ")
@@ -222,11 +297,17 @@ fn next_mondays_file(file: FarmFile, first: Page) -> FarmFile {
   }
 
   lines.push("[stock]")
+  for cells in first.under("Left over") {
+    // The bag's own expiry date would give it the same last good day.
+    expiry = date(day(cells[2].last_bytes(10)) + 1)
+    lines.push("{cells[0]} | {cells[1]} | {cells[2].cut(',').0} | expires {expiry}")
+  }
+
   for cells in first.under("Buy") {
     pile = buy(file.farm, file.today, cells)
     if pile.good_from == file.today { continue }
     arrives = cells[3].cut(',').0
-    lines.push("{pile.supply} | {bags(pile.bags)} | {arrives} | expires 9999-12-31")
+    lines.push("{pile.supply} | {bags(pile.amount)} | {arrives} | expires 9999-12-31")
   }
 
   lines.push("[growing]")
@@ -280,11 +361,10 @@ fn other_notes(file: FarmFile, shelf: [Pile], until: Day) -> List<Text> {
     notes.push("Orders for weeks before {date(file.today)} are left out ({noun} {lines}).")
   }
 
-  for pile in shelf.filter(each => each.bags > 0 and each.good_until < until) {
-    line = pile.origin.trim_prefix("from stock ")
-    notes.push(
-      "Unused at expiry on {date(pile.good_until + 1)}: {bags(pile.bags)} of {pile.supply} {line}."
-    )
+  for pile in shelf.filter(each => each.amount > 0 and each.good_until < until) {
+    line = pile.line else continue
+    unused = "{pile.measure(pile.amount)} of {pile.supply}"
+    notes.push("Unused at expiry on {date(pile.good_until + 1)}: {unused} (line {line}).")
   }
 
   notes
@@ -305,18 +385,16 @@ test "a grower who buys what the sheets say has just the bags that they tell her
       expect rows[3 * index][2] == "first flush {date(page.monday + crop.flushes[0].days)}"
       for offset, each in [crop.spawn, crop.substrate] {
         grams = batch.blocks * each.per_block
-        open_bags(
-          edit shelf,
-          farm.supplies[each.supply],
-          grams,
-          page.monday,
-          rows[3 * index + 1 + offset],
-        )
+        supply = farm.supplies[each.supply]
+        origins = use_bags(edit shelf, supply, grams, page.monday)
+        expect rows[3 * index + 1 + offset] == [supply.name, kg(grams), origins]
       }
     }
+
+    expect page.under("Left over") == left_over(farm, shelf, page.monday)
   }
 
-  expect shelf.all(pile => pile.bags == 0 or pile.origin.starts_with("from stock"))
+  expect shelf.all(pile => pile.amount == 0 or pile.bought is none)
   expect printout.summary.under("Notes").map(cells => cells[0])
     == risk_notes(file, printout) + other_notes(file, shelf, last_day(file, printout))
 }

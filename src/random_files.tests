@@ -3,7 +3,7 @@ import random
 import time
 import ./calendar { Day, WeekNumber }
 import ./farm {
-  Batch, Booking, Crop, CropId, Farm, Flush, Growing, Ingredient, Kind, Lot, Supply, SupplyId,
+  Batch, Booking, Crop, CropId, Days, Farm, Flush, Growing, Ingredient, Kind, Lot, Supply, SupplyId,
 }
 import ./farm_file
 
@@ -29,25 +29,42 @@ fn days_up_to(edit rng: random.Rng, weeks: Int) -> Int {
   7 * rng.below(weeks) + [0, 0, 1, 6, rng.below(7)][rng.below(5)]
 }
 
-fn FarmFile.add_supply(edit self, edit rng: random.Rng, name: Str, kind: Kind) {
+fn random_keeps(edit rng: random.Rng, may_keep: Bool) -> Days? {
+  if may_keep and rng.below(4) > 0 { days_up_to(edit rng, 4) } else { none }
+}
+
+fn keeps_cell(keeps: Days?) -> Text {
+  if keeps is some(days) { " | keeps {days} days" } else { "" }
+}
+
+fn FarmFile.add_supply(edit self, edit rng: random.Rng, name: Str, kind: Kind, may_keep: Bool) {
   bag = 250 * (1 + rng.below(6))
   lead_days = days_up_to(edit rng, 3)
   supplier = "{name} shop"
-  _ = @add_line("[supplies]\n{name} | {kind.name} | {bag} g | {lead_days} days | {supplier}")
+  keeps_days = random_keeps(edit rng, may_keep)
+  last_cells = "{supplier}{keeps_cell(keeps_days)}"
+  _ = @add_line("[supplies]\n{name} | {kind.name} | {bag} g | {lead_days} days | {last_cells}")
   _ = @add_line("[stock]")
   var lots = List<Lot>()
-  for _ in 0..rng.below(4) {
+  for _ in 0..rng.below(if keeps_days is none { 4 } else { 7 }) {
     var lot = Lot { line: 0, amount: rng.below(4) }
     var row = "{name} | {lot.amount} bags"
     if kind is :spawn or rng.below(2) == 0 { lot.expires = @today - 7 + days_up_to(edit rng, 12) }
-    if rng.below(3) == 0 { lot.arrives = @today + days_up_to(edit rng, 3) }
+    if keeps_days is not none and rng.below(2) == 0 {
+      opened = @today + 6 - days_up_to(edit rng, 3)
+      lot = Lot { ..lot, amount: bag - 125 * rng.below(bag / 125), opened }
+      row = "{name} | {lot.amount} g | opened {date(opened)}"
+    } else if rng.below(3) == 0 {
+      lot.arrives = @today + days_up_to(edit rng, 3)
+    }
+
     if lot.expires is some(day) { row.add(" | expires {date(day)}") }
     if lot.arrives is some(day) { row.add(" | arrives {date(day)}") }
     lot.line = @add_line(row)
     lots.push(lot)
   }
 
-  @farm.supplies.push(Supply { name, kind, bag, lead_days, supplier, lots })
+  @farm.supplies.push(Supply { name, kind, bag, lead_days, supplier, keeps_days, lots })
 }
 
 // The first two supplies are spawn, and the others are substrate.
@@ -93,15 +110,17 @@ fn FarmFile.add_booking(edit self, edit rng: random.Rng) {
   @farm.bookings.push(Booking { line, restaurant, crop, weight, first, last })
 }
 
+// Each seed gives one file in which no supply keeps, and one in which most do.
 pub fn random_file(seed: Int) -> FarmFile {
   var rng = random.new(seed)
+  may_keep = each(false, true)
 
   // These are 2026-11-30 and 2027-11-29. Only the first year has a week 53.
   today = [20_787, 21_151][rng.below(2)] + 7 * rng.below(7)
   var file = FarmFile { text: "", farm: Farm {}, today }
   _ = file.add_line("# A random farm")
-  for name in ["grain spawn", "plug spawn"] { file.add_supply(edit rng, name, :spawn) }
-  for name in ["straw", "sawdust"] { file.add_supply(edit rng, name, :substrate) }
+  for name in ["grain spawn", "plug spawn"] { file.add_supply(edit rng, name, :spawn, may_keep) }
+  for name in ["straw", "sawdust"] { file.add_supply(edit rng, name, :substrate, may_keep) }
   for name in ["oyster", "lion's mane", "enoki"] { file.add_crop(edit rng, name) }
   for _ in 0..rng.below(4) { file.add_growing(edit rng) }
   for _ in 0..rng.below(9) { file.add_booking(edit rng) }
@@ -113,21 +132,24 @@ pub fn random_file(seed: Int) -> FarmFile {
 // `random_file` hardly ever has that.
 pub fn scarce_file(seed: Int) -> FarmFile {
   var rng = random.new(seed)
+  may_keep = each(false, true)
   today = 20_787 + 7 * rng.below(7)
+  straw_keeps = keeps_cell(random_keeps(edit rng, may_keep))
   var orders = List<Text>(), text = """
     [supplies]
-    straw | substrate | 10 kg | {days_up_to(edit rng, 2)} days | Mill
+    straw | substrate | 10 kg | {days_up_to(edit rng, 2)} days | Mill{straw_keeps}
     [stock]
     straw | {2 + rng.below(12)} bags
 
     """
   for crop in ["oyster", "enoki"] {
+    keeps = keeps_cell(random_keeps(edit rng, may_keep))
     first = 2 + rng.below(3)
     second = first + 1 + rng.below(2)
     third = second + 1 + rng.below(2)
     text.add("""
       [supplies]
-      {crop} spawn | spawn | 1 kg | {35 + days_up_to(edit rng, 2)} days | Shop
+      {crop} spawn | spawn | 1 kg | {35 + days_up_to(edit rng, 2)} days | Shop{keeps}
       [stock]
       {crop} spawn | {4 + rng.below(3)} bags | expires {date(today + 1 + rng.below(10))}
       {crop} spawn | {1 + rng.below(3)} bags | expires {date(today + 36 + rng.below(21))}
