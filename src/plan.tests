@@ -69,8 +69,25 @@ fn expiring_farm(edit rng: random.Rng) -> Farm {
   farm
 }
 
+// Gives the farm as it is, and then with supplies that mostly keep and have some opened bags.
+fn maybe_keeping(take farm: Farm, edit rng: random.Rng) -> Farm {
+  if each(true, false) { return farm }
+  for edit supply in farm.supplies {
+    if rng.below(4) == 0 { continue }
+    supply.keeps_days = rng.below(23)
+    for _ in 0..rng.below(3) {
+      expires: Int? = if rng.below(2) == 0 { today + rng.below(30) } else { none }
+      opened = today + 6 - rng.below(14)
+      supply.lots.push(Lot { line: 0, amount: 1 + rng.below(supply.bag), expires, opened })
+    }
+  }
+
+  farm
+}
+
 fn any_farm(edit rng: random.Rng) -> Farm {
-  if each(false, true) { expiring_farm(edit rng) } else { random_farm(edit rng, 30) }
+  farm = if each(false, true) { expiring_farm(edit rng) } else { random_farm(edit rng, 30) }
+  maybe_keeping(farm, edit rng)
 }
 
 fn random_orders(edit rng: random.Rng, farm: Farm) -> List<Order> {
@@ -117,8 +134,7 @@ fn with_one_more_block(batches: [Batch], crop: CropId, day: Int) -> List<Batch> 
 // search for a matching, so it finds a way if there is one.
 fn find_bag(day: Int, bags: [Lot], edit used_on: List<Int?>, edit tried: Set<Int>) -> Bool {
   for index, bag in bags {
-    is_good = (bag.arrives else day) <= day < (bag.expires else day + 1)
-    if not is_good or tried.has(index) { continue }
+    if not is_good(bag, 0, day) or tried.has(index) { continue }
     tried.add(index)
     if used_on[index] is some(other) and not find_bag(other, bags, edit used_on, edit tried) {
       continue
@@ -131,8 +147,45 @@ fn find_bag(day: Int, bags: [Lot], edit used_on: List<Int?>, edit tried: Set<Int
   false
 }
 
+fn last_good_day(bag: Lot, keeps: Int) -> Int {
+  before_expiry = bag.expires.map(expiry => expiry - 1) else Int.max_value()
+  if bag.opened is some(opened) { min(opened + keeps, before_expiry) } else { before_expiry }
+}
+
+fn is_good(bag: Lot, keeps: Int, day: Int) -> Bool {
+  (bag.opened else bag.arrives else day) <= day <= last_good_day(bag, keeps)
+}
+
+// Takes one gram at a time, each from the good bag whose last good day comes first.
+fn model_has_grams(farm: Farm, id: SupplyId, keeps: Int, batches: [Batch]) -> Bool {
+  supply = farm.supplies[id]
+  var bags = supply.lots.flat_map(lot => if lot.opened is none {
+    List.filled(lot.amount, Lot { ..lot, amount: supply.bag })
+  } else {
+    List.filled(1, lot)
+  })
+
+  for batch in batches
+      .filter(each => each.day < today + supply.lead_days)
+      .sorted_by(each => each.day) {
+    crop = farm.crops[batch.crop]
+    for ingredient in [crop.spawn, crop.substrate].filter(each => each.supply == id) {
+      for _ in 0..batch.blocks * ingredient.per_block {
+        bags.sort_by(bag => (last_good_day(bag, keeps), bag.opened else Int.max_value()))
+        edit next = bags.first_where(bag => bag.amount > 0 and is_good(bag, keeps, batch.day))
+          else return false
+        next.amount -= 1
+        if next.opened is none { next.opened = batch.day }
+      }
+    }
+  }
+
+  true
+}
+
 fn model_has_bags(farm: Farm, id: SupplyId, batches: [Batch]) -> Bool {
   supply = farm.supplies[id]
+  if supply.keeps_days is some(keeps) { return model_has_grams(farm, id, keeps, batches) }
   bags = supply.lots.flat_map(lot => List.filled(lot.amount, lot))
   var used_on = List<Int?>.filled(bags.size, none)
   for batch in batches.filter(each => each.day < today + supply.lead_days) {
@@ -244,15 +297,18 @@ test "no block could be added for a short order, and the reason that's given is 
 
 test "nothing is bought while a good bag is left on the shelf" (seed: Int) {
   var rng = random.new(seed)
-  farm = random_farm(edit rng, 10)
+  farm = maybe_keeping(random_farm(edit rng, 10), edit rng)
   for allotment in make(farm, today, random_orders(edit rng, farm)).allotments {
-    draws = allotment.sources.flat_map(source => source.draws)
-    for index, lot in farm.supplies[allotment.supply].lots {
-      if draws.filter(draw => draw.lot == index).sum(draw => draw.amount) == lot.amount { continue }
-      for source in allotment.sources.filter(each => each.purchase is not none) {
-        day = source.batch.day
-        expect not (lot.arrives else day) <= day < (lot.expires else day + 1)
+    supply = farm.supplies[allotment.supply]
+    var lots = copy supply.lots
+    for source in allotment.sources {
+      for draw in source.draws { lots[draw.lot].amount -= draw.amount }
+      if source.purchase is not none {
+        keeps = supply.keeps_days else 0
+        expect lots.all(lot => lot.amount == 0 or not is_good(lot, keeps, source.batch.day))
       }
+
+      if source.rest is some(rest) { lots.push(rest) }
     }
   }
 }
@@ -268,6 +324,7 @@ fn after_first_monday(take farm: Farm, plan: Plan) -> Farm {
     for source in allotment.sources {
       if source.batch.day == today {
         for draw in source.draws { supply.lots[draw.lot].amount -= draw.amount }
+        if source.rest is some(rest) { supply.lots.push(rest) }
       } else if source.purchase is some(purchase) and purchase.day == today {
         supply.lots.push(Lot { line: 0, amount: purchase.bags, arrives: today + supply.lead_days })
       }
@@ -310,7 +367,7 @@ test "next Monday's plan keeps this one's promises, but for those at risk" (seed
 
 test "with no early start today and no dropped block, next Monday's plan is the same" (seed: Int) {
   var rng = random.new(seed)
-  farm = random_farm(edit rng, 30)
+  farm = maybe_keeping(random_farm(edit rng, 30), edit rng)
   orders = random_orders(edit rng, farm)
   plan = make(farm, today, orders)
 

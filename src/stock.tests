@@ -1,3 +1,4 @@
+import random
 import ./farm { CropId }
 import ./farm_file
 import ./helpers { day, recipes }
@@ -111,4 +112,55 @@ test "a tie goes to the bag opened earliest, with sealed ones last, and then to 
   stock = rows.map(row => "oyster spawn | {row} | expires 2027-01-06").join("\n")
   expect draws_for(stock, [(4, "2027-01-04")], keeping(7)) is some([draws])
     and draws.map(draw => draw.lot) == [2, 3, 1, 0]
+}
+
+// One bag's grams, and the first and last days on which they can be used.
+data Window { grams: Int, first: Int, last: Int }
+
+// By Hall's theorem, the bags can serve the batches just if every set of batches can reach enough.
+fn can_serve(bags: [Window], needs: [(Int, Int)]) -> Bool {
+  var sets: List<List<(Int, Int)>> = [[]]
+  for need in needs { sets.append(sets.map(set => set + [need])) }
+  sets.all(set => {
+    in_reach = bags.filter(bag => set.any(need => bag.first <= need.0 <= bag.last))
+    in_reach.sum(bag => bag.grams) >= set.sum(need => need.1)
+  })
+}
+
+// Tries each batch's day as the one on which to open each sealed bag. A need is a day and its
+// grams.
+fn can_serve_somehow(supply: Supply, lots: [Lot], opened: [Window], needs: [(Int, Int)]) -> Bool {
+  lot = lots.first() else return can_serve(opened, needs)
+  grams = if lot.opened is none { supply.bag } else { lot.amount }
+  needs.any(need => {
+    first = Int(lot.opened else max(need.0, lot.arrives else need.0))
+    last = min(first + (supply.keeps_days else 0), (lot.expires else Int.max_value()) - 1)
+    can_serve_somehow(supply, lots[1..], opened + [Window { grams, first, last }], needs)
+  })
+}
+
+// The scheduler relies on this. It follows that fewer blocks never lack bags where more had them.
+test "if any way of opening the bags would serve the batches, taking them in turn does" (
+  seed: Int,
+) {
+  var rng = random.new(seed), farm = farm_file.parse(recipes.replace("10 days", "99 days"))
+  today = day("2027-01-04")
+  id = SupplyId.at(farm.supplies, 0)
+  farm.supplies[id].keeps_days = 7 * rng.below(3) + rng.below(2)
+  for _ in 0..3 + rng.below(2) {
+    var lot = Lot { line: 0, amount: 1, expires: today + 1 + rng.below(50) }
+    match rng.below(4) {
+      0 => lot = Lot { ..lot, amount: 250 * (1 + rng.below(4)), opened: today + 6 - rng.below(14) }
+      1 => lot.arrives = today + rng.below(22)
+      else => {}
+    }
+
+    farm.supplies[id].lots.push(lot)
+  }
+
+  crop = CropId.at(farm.crops, 0)
+  batches = List.filled_by(4, week => Batch { crop, blocks: rng.below(5), day: today + 7 * week })
+  needs = batches.map(batch => (batch.day, 250 * batch.blocks))
+  expect (allot(farm, id, today, batches) is not none)
+    == can_serve_somehow(farm.supplies[id], farm.supplies[id].lots, [], needs)
 }
