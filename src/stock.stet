@@ -149,14 +149,32 @@ fn in_turn(supply: Supply) -> List<Size> {
   var positions: List<Size> = List.filled_by(supply.lots.size, index => index)
 
   // Every position is in range. `get` is for `can_allot`, which can't call a closure that may
-  // panic.
-  positions.sort_by(index => supply.lots.get(index).map(lot => turn(supply, lot)) else (0, 0))
+  // panic. With only sealed lots, the expiry date decides, and sorting by it is twice as fast.
+  if supply.keeps_days is none or supply.lots.all(lot => lot.opened is none) {
+    positions.sort_by_int(index => supply.lots.get(index)?.expires else Int.max_value())
+  } else {
+    positions.sort_by(index => supply.lots.get(index).map(lot => turn(supply, lot)) else (0, 0))
+  }
+
   positions
 }
 
-// A supply's stock while the batches draw on it. `left` has the amount that's still in each lot,
-// and `order` the positions of those that may yet be used, in turn.
-type Shelf { lots: List<Lot>, left: List<Amount>, order: List<Size> }
+// A supply's stock while the batches draw on it. `left` has the amount that's still in each of
+// `all_lots`, and `order` the positions of those that may yet be used, in turn.
+type Shelf { rests: List<Lot>, left: List<Amount>, order: List<Size> }
+
+// The scheduler allots the stock again and again, so a shelf has no copy of the supply's own lots.
+fn Shelf.lot(self, supply: Supply, at: Size) -> read Lot {
+  if at < supply.lots.size { supply.lots[at] } else { @rests[at - supply.lots.size] }
+}
+
+// The empty and spoiled lots at the front lose their turn, or else each week's rest would slow down
+// all the later batches.
+fn Shelf.clear_out(edit self, supply: Supply, day: Day) {
+  first_good =
+    @order.find_where(lot => @left[lot] > 0 and not has_spoiled(supply, @lot(supply, lot), day))
+  @order.remove_range(0, first_good else @order.size)
+}
 
 // Draws on the lots in turn until it has these grams. Also returns how many are still missing,
 // which is negative if the last bag that it opens has more than enough.
@@ -164,8 +182,8 @@ fn Shelf.draw(edit self, supply: Supply, day: Day, grams: Grams) -> (List<Draw>,
   var draws = List<Draw>(), missing: Int = grams
   for lot in @order {
     if missing <= 0 { break }
-    if @left[lot] == 0 or not is_usable(supply, @lots[lot], day) { continue }
-    is_sealed = @lots[lot].opened is none
+    if @left[lot] == 0 or not is_usable(supply, @lot(supply, lot), day) { continue }
+    is_sealed = @lot(supply, lot).opened is none
     amount = min(@left[lot], if is_sealed { missing.ceil_div(supply.bag) } else { missing })
     @left[lot] -= amount
     missing -= if is_sealed { amount * supply.bag } else { amount }
@@ -175,12 +193,11 @@ fn Shelf.draw(edit self, supply: Supply, day: Day, grams: Grams) -> (List<Draw>,
   (draws, missing)
 }
 
-// Gives the rest of a bag that was opened on this day its turn. The lots that are empty or spoiled
-// lose theirs, or else each week's rest would slow down all the later batches.
-fn Shelf.put_back(edit self, supply: Supply, day: Day, rest: Lot) {
-  @order.retain(lot => @left[lot] > 0 and not has_spoiled(supply, @lots[lot], day))
-  @order.insert(@order.count(lot => turn(supply, @lots[lot]) <= turn(supply, rest)), @lots.size)
-  @lots.push(rest)
+// Gives the rest of a bag that has just been opened its turn.
+fn Shelf.put_back(edit self, supply: Supply, rest: Lot) {
+  place = @order.find_where(lot => turn(supply, @lot(supply, lot)) > turn(supply, rest))
+  @order.insert(place else @order.size, @left.size)
+  @rests.push(rest)
   @left.push(rest.amount)
 }
 
@@ -194,17 +211,14 @@ pub fn allot(farm: Farm, id: SupplyId, today: Monday, batches: [Batch]) -> List<
   claim (result is not none) == can_allot(farm, id, today, batches)
 
   supply = farm.supplies[id]
-  var shelf = Shelf {
-    lots: supply.lots,
-    left: supply.lots.map(lot => lot.amount),
-    order: in_turn(supply),
-  }
-
+  var shelf = Shelf { rests: [], left: supply.lots.map(lot => lot.amount), order: in_turn(supply) }
   var sources = List<Source>()
+  sources.reserve(batches.size)
   for at, batch in batches {
     per_block = grams_per_block(farm.crops[batch.crop], id)
     if per_block == 0 { continue }
     grams = batch.blocks * per_block
+    shelf.clear_out(supply, batch.day)
     (draws, missing) = shelf.draw(supply, batch.day, grams)
     var purchase: Purchase? = none, spare = -missing
     if missing > 0 {
@@ -216,9 +230,14 @@ pub fn allot(farm: Farm, id: SupplyId, today: Monday, batches: [Batch]) -> List<
 
     var rest: Lot? = none
     if spare > 0 and supply.keeps_days is not none {
-      expires = if missing > 0 { none } else { shelf.lots[draws[draws.size - 1].lot].expires }
+      expires = if missing > 0 {
+        none
+      } else {
+        shelf.lot(supply, draws[draws.size - 1].lot).expires
+      }
+
       lot = Lot { line: 0, amount: spare, expires, opened: batch.day }
-      shelf.put_back(supply, batch.day, lot)
+      shelf.put_back(supply, lot)
       rest = lot
     }
 
