@@ -80,7 +80,8 @@ pub fn make(farm: Farm, today: Monday, orders: [Order]) -> Plan {
     result.batches.count(other => other.crop == batch.crop and other.day == batch.day) == 1
   }
 
-  // Every supply follows the stock rules for all of them.
+  // Every supply follows the stock rules for all of them, from the earliest.
+  claim result.batches.sorted((a, b) => a.day < b.day)
   claim result.allotments.size == farm.supplies.size
   claim every index, each in result.allotments {
     Int(each.supply) == index
@@ -126,6 +127,7 @@ proof fn sound_plan_has_sources(farm: Farm, today: Int, plan: Plan) {
 }
 
 fn allot_all(farm: Farm, today: Monday, batches: [Batch]) -> List<Allotment> {
+  proved require batches.sorted((a, b) => a.day < b.day)
   proved require every id: SupplyId {
     if Int(id) < farm.supplies.size { stock.can_allot(farm, id, today, batches) }
   }

@@ -86,6 +86,49 @@ spec fn has_just_enough(supply: Supply, lots: [Lot], source: Source) -> Bool {
   0 <= surplus(supply, lots, source) < supply.bag
 }
 
+spec fn ends_with_sealed_bag(lots: [Lot], draws: [Draw]) -> Bool {
+  draws.last() is some(last)
+    and last.amount > 0
+    and lots.get(last.lot) is some(lot)
+    and lot.opened is none
+}
+
+// If the supply keeps, just the surplus stays, as one bag that's opened on the batch's day. It's
+// the last bag that the batch took, which was sealed, and it has the same expiry date.
+spec fn keeps_the_rest(supply: Supply, lots: [Lot], source: Source) -> Bool {
+  if supply.keeps_days is none or surplus(supply, lots, source) == 0 { return source.rest is none }
+  rest = source.rest else return false
+  rest.amount == surplus(supply, lots, source)
+    and rest.opened is some(opened)
+    and opened == source.batch.day
+    and rest.arrives is none
+    and if source.purchase is none {
+      ends_with_sealed_bag(lots, source.draws)
+        and rest.expires == lots[source.draws[source.draws.size - 1].lot].expires
+    } else {
+      rest.expires is none
+    }
+}
+
+// If the batch buys, then it and the earlier ones have emptied every lot that it could use.
+spec fn buys_last(supply: Supply, earlier: [Source], source: Source) -> Bool {
+  source.purchase is none or every index, lot in lots_of(supply, earlier) {
+    if is_good_on(supply, lot, source.batch.day) {
+      earlier.sum(each => drawn(each.draws, index)) + drawn(source.draws, index) == lot.amount
+    }
+  }
+}
+
+// The rules for one batch. It can only draw on the stock, and on what the earlier batches left.
+spec fn is_sound_after(supply: Supply, earlier: [Source], source: Source) -> Bool {
+  opaque
+  lots = lots_of(supply, earlier)
+  has_just_enough(supply, lots, source)
+    and draws_good_bags(supply, lots, source.draws, source.batch.day)
+    and keeps_the_rest(supply, lots, source)
+    and buys_last(supply, earlier, source)
+}
+
 // The stock rules, for all the batches that are made with one supply.
 pub spec fn is_sound(
   farm: Farm,
@@ -97,11 +140,9 @@ pub spec fn is_sound(
   supply = farm.supplies.get(Int(id)) else return false
   sources.map(source => source.batch) == batches.filter(batch => recipe_grams(farm, batch, id) > 0)
     and overdraws_no_lot(supply, sources)
-    and every at, source in sources {
-      lots = lots_of(supply, sources[..at])
+    and (every at, source in sources { is_sound_after(supply, sources[..at], source) })
+    and every source in sources {
       source.grams == source.batch.blocks * recipe_grams(farm, source.batch, id)
-        and has_just_enough(supply, lots, source)
-        and draws_good_bags(supply, lots, source.draws, source.batch.day)
         and buys_in_time(supply, source, today)
     }
 }
@@ -145,6 +186,8 @@ fn turn(supply: Supply, lot: Lot) -> (Day, Day) {
 fn in_turn(supply: Supply) -> List<Size> {
   claim never panics
   claim terminates
+  claim every at in result { at < supply.lots.size }
+  claim every at in 0..supply.lots.size { result.has(at) }
 
   var positions: List<Size> = List.filled_by(supply.lots.size, index => index)
 
@@ -171,6 +214,11 @@ fn Shelf.lot(self, supply: Supply, at: Size) -> read Lot {
 // The empty and spoiled lots at the front lose their turn, or else each week's rest would slow down
 // all the later batches.
 fn Shelf.clear_out(edit self, supply: Supply, day: Day) {
+  proved require @fits(supply)
+  claim @fits(supply) and @rests == old @rests and @left == old @left
+  claim if (old self).offers_all(supply, day) { @offers_all(supply, day) }
+  claim @tally() == cleared_out(supply, (old self).tally(), day)
+
   first_good =
     @order.find_where(lot => @left[lot] > 0 and not has_spoiled(supply, @lot(supply, lot), day))
   @order.remove_range(0, first_good else @order.size)
@@ -179,9 +227,42 @@ fn Shelf.clear_out(edit self, supply: Supply, day: Day) {
 // Draws on the lots in turn until it has these grams. Also returns how many are still missing,
 // which is negative if the last bag that it opens has more than enough.
 fn Shelf.draw(edit self, supply: Supply, day: Day, grams: Grams) -> (List<Draw>, Int) {
+  proved require @fits(supply)
+  spec lots = (old self).lots(supply)
+  claim @fits(supply) and @rests == old @rests and @order == old @order
+  claim every lot in 0..lots.size { @left[lot] + drawn(result.0, lot) == (old @left)[lot] }
+  claim result.1 == grams - weight_of(supply, lots, result.0) and result.1 > -supply.bag
+  claim draws_good_bags(supply, lots, result.0, day)
+  claim if result.1 < 0 { ends_with_sealed_bag(lots, result.0) }
+  claim if result.1 > 0 {
+    every lot in @order { @left[lot] == 0 or not is_good_on(supply, lots[lot], day) }
+  }
+
+  spec start = Drawing { left: old @left, missing: grams, last: none }
+  claim after_draws(supply, lots, @order, start, day)
+    == Drawing { left: @left, missing: result.1, last: result.0.last()?.lot }
+
   var draws = List<Draw>(), missing: Int = grams
-  for lot in @order {
-    if missing <= 0 { break }
+  for at, lot in @order {
+    invariant @fits(supply) and @rests == old @rests and @order == old @order
+    invariant after_draws(supply, lots, @order[..at], start, day)
+      == Drawing { left: @left, missing, last: draws.last()?.lot }
+    invariant missing == grams - weight_of(supply, lots, draws) and missing > -supply.bag
+    invariant every index in 0..lots.size {
+      @left[index] + drawn(draws, index) == (old @left)[index]
+    }
+
+    invariant draws_good_bags(supply, lots, draws, day)
+    invariant if missing < 0 { ends_with_sealed_bag(lots, draws) }
+    invariant if missing > 0 {
+      every done in @order[..at] { @left[done] == 0 or not is_good_on(supply, lots[done], day) }
+    }
+
+    if missing <= 0 {
+      proof no_more_is_drawn(supply, lots, @order, start, day, at)
+      break
+    }
+
     if @left[lot] == 0 or not is_usable(supply, @lot(supply, lot), day) { continue }
     is_sealed = @lot(supply, lot).opened is none
     amount = min(@left[lot], if is_sealed { missing.ceil_div(supply.bag) } else { missing })
@@ -195,53 +276,92 @@ fn Shelf.draw(edit self, supply: Supply, day: Day, grams: Grams) -> (List<Draw>,
 
 // Gives the rest of a bag that has just been opened its turn.
 fn Shelf.put_back(edit self, supply: Supply, rest: Lot) {
+  proved require @fits(supply)
+  claim @fits(supply) and @rests == old @rests + [rest] and @left == old @left + [rest.amount]
+  claim every lot in old @order { @order.has(lot) }
+  claim @order.has((old @left).size)
+  claim @tally() == with_rest(supply, (old self).tally(), rest)
+
   place = @order.find_where(lot => turn(supply, @lot(supply, lot)) > turn(supply, rest))
   @order.insert(place else @order.size, @left.size)
   @rests.push(rest)
   @left.push(rest.amount)
 }
 
+// Finds one batch's grams, or returns none if it lacks some that can't be bought in time.
+fn Shelf.serve(edit self, supply: Supply, today: Monday, batch: Batch, grams: Grams) -> Source? {
+  proved require @fits(supply) and @offers_all(supply, batch.day)
+  spec lots = (old self).lots(supply)
+  claim if result is some(source) {
+    source.batch == batch and source.grams == grams and buys_in_time(supply, source, today)
+  }
+
+  claim if result is some(source) { has_just_enough(supply, lots, source) }
+  claim if result is some(source) { draws_good_bags(supply, lots, source.draws, batch.day) }
+  claim if result is some(source) { keeps_the_rest(supply, lots, source) }
+  claim if result is some(source) { @follows(old self, source) }
+  claim if result is some(source) and source.purchase is not none {
+    every index, lot in lots { @left[index] == 0 or not is_good_on(supply, lot, batch.day) }
+  }
+
+  claim @fits(supply) and @offers_all(supply, batch.day)
+  claim after_serving(supply, today, (old self).tally(), batch.day, grams)
+    == if result is none { none } else { @tally() }
+
+  @clear_out(supply, batch.day)
+  (draws, missing) = @draw(supply, batch.day, grams)
+  var purchase: Purchase? = none, spare = -missing
+  if missing > 0 {
+    bags = missing.ceil_div(supply.bag)
+    purchase = Purchase { day: try buying_day(supply, today, batch.day), bags }
+    spare += bags * supply.bag
+  }
+
+  if spare == 0 or supply.keeps_days is none {
+    return Source { batch, grams, draws, purchase, rest: none }
+  }
+
+  expires = if missing > 0 { none } else { @lot(supply, draws[draws.size - 1].lot).expires }
+  rest = Lot { line: 0, amount: spare, expires, opened: batch.day }
+  @put_back(supply, rest)
+  Source { batch, grams, draws, purchase, rest }
+}
+
 // Returns a source for each batch that's made with this supply, or none if a batch lacks bags that
 // can't be bought in time.
 //
-// The batches should be in order of their days. Then stock goes first to those that can't wait for
-// a delivery, and using what spoils first makes it last as long as any other choice would.
+// The batches come in order of their days. So stock goes first to those that can't wait for a
+// delivery, and using what spoils first makes it last as long as any other choice would.
 pub fn allot(farm: Farm, id: SupplyId, today: Monday, batches: [Batch]) -> List<Source>? {
+  proved require batches.sorted((a, b) => a.day < b.day)
   claim if result is some(sources) { is_sound(farm, id, today, batches, sources) }
   claim (result is not none) == can_allot(farm, id, today, batches)
 
   supply = farm.supplies[id]
   var shelf = Shelf { rests: [], left: supply.lots.map(lot => lot.amount), order: in_turn(supply) }
+  spec order = shelf.order
   var sources = List<Source>()
   sources.reserve(batches.size)
   for at, batch in batches {
+    invariant shelf.fits(supply) and shelf.is_left_by(supply, sources)
+    invariant if at < batches.size { shelf.offers_all(supply, batches[at].day) }
+    invariant left_after(farm, id, today, order, batches[..at]) == shelf.tally()
+    invariant every index, source in sources { is_sound_after(supply, sources[..index], source) }
+    invariant every source in sources { buys_in_time(supply, source, today) }
+    invariant every source in sources {
+      source.grams == source.batch.blocks * recipe_grams(farm, source.batch, id)
+    }
+
     per_block = grams_per_block(farm.crops[batch.crop], id)
     if per_block == 0 { continue }
-    grams = batch.blocks * per_block
-    shelf.clear_out(supply, batch.day)
-    (draws, missing) = shelf.draw(supply, batch.day, grams)
-    var purchase: Purchase? = none, spare = -missing
-    if missing > 0 {
-      proof a_lack_is_final(farm, id, today, in_turn(supply), batches, at + 1)
-      bags = missing.ceil_div(supply.bag)
-      purchase = Purchase { day: try buying_day(supply, today, batch.day), bags }
-      spare += bags * supply.bag
+    spec before = shelf
+    source = shelf.serve(supply, today, batch, batch.blocks * per_block) else {
+      proof a_lack_is_final(farm, id, today, order, batches, at + 1)
+      return none
     }
 
-    var rest: Lot? = none
-    if spare > 0 and supply.keeps_days is not none {
-      expires = if missing > 0 {
-        none
-      } else {
-        shelf.lot(supply, draws[draws.size - 1].lot).expires
-      }
-
-      lot = Lot { line: 0, amount: spare, expires, opened: batch.day }
-      shelf.put_back(supply, lot)
-      rest = lot
-    }
-
-    sources.push(Source { batch, grams, draws, purchase, rest })
+    proof one_more_source(supply, sources, source, before, shelf)
+    sources.push(source)
   }
 
   sources

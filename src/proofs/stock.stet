@@ -1,55 +1,166 @@
-// Says just when `allot` finds the bags, and shows that only some of the batches decide that.
+// Says what a shelf holds and just when `allot` finds the bags, and shows that only some of the
+// batches decide that.
 part of stock
 
 import time
 
-// A shelf, and the grams that the latest batch still wanted. `last` is the lot that it drew on
-// last.
-spec data Tally {
-  lots: List<Lot>,
-  left: List<Int>,
-  order: List<Int>,
-  missing: Int = 0,
-  last: Int = -1,
+spec fn Shelf.lots(self, supply: Supply) -> [Lot] { supply.lots + @rests }
+
+spec fn Shelf.fits(self, supply: Supply) -> Bool {
+  @left.size == supply.lots.size + @rests.size and every at in @order { at < @left.size }
 }
 
-// The tally once a batch has taken all that it can from the first `count` lots in turn.
-spec fn after_draws(supply: Supply, start: Tally, day: Int, count: Int) -> Tally {
-  claim result.left.size == start.left.size
+spec fn is_gone(supply: Supply, lots: [Lot], left: [Int], at: Int, day: Day) -> Bool {
+  not (lots.get(at) is some(lot)
+    and left.get(at) is some(amount)
+    and amount > 0
+    and not has_spoiled(supply, lot, day))
+}
 
-  if count <= 0 or count > start.order.size { return start }
-  tally = after_draws(supply, start, day, count - 1)
-  at = start.order[count - 1]
-  if not (0 <= at < tally.left.size and at < start.lots.size) { return tally }
-  if tally.missing <= 0 or tally.left[at] == 0 or not is_good_on(supply, start.lots[at], day) {
-    return tally
+// Every lot has a turn, unless it's empty or has spoiled by this day.
+spec fn Shelf.offers_all(self, supply: Supply, day: Day) -> Bool {
+  every at in 0..@left.size {
+    @order.has(at) or is_gone(supply, @lots(supply), @left, at, day)
+  }
+}
+
+// The shelf has lost the source's draws, and gained its rest.
+spec fn Shelf.follows(self, before: Shelf, source: Source) -> Bool {
+  gained: [Lot] = if source.rest is some(rest) { [rest] } else { [] }
+  @rests == before.rests + gained
+    and @left.size == before.left.size + gained.size
+    and (if source.rest is some(rest) { @left[before.left.size] == rest.amount } else { true })
+    and every at in 0..before.left.size { @left[at] + drawn(source.draws, at) == before.left[at] }
+}
+
+spec fn Shelf.is_left_by(self, supply: Supply, sources: [Source]) -> Bool {
+  lots = lots_of(supply, sources)
+  @rests == sources.filter_map(source => source.rest)
+    and @left.size == lots.size
+    and every at: Int {
+      taken = sources.sum(source => drawn(source.draws, at))
+      if 0 <= at < lots.size { @left[at] + taken == lots[at].amount } else { taken == 0 }
+    }
+}
+
+proof fn one_more_source(
+  supply: Supply,
+  sources: [Source],
+  source: Source,
+  before: Shelf,
+  after: Shelf,
+) {
+  spec lots = before.lots(supply)
+
+  require before.is_left_by(supply, sources), after.follows(before, source)
+  require has_just_enough(supply, lots, source), keeps_the_rest(supply, lots, source)
+  require draws_good_bags(supply, lots, source.draws, source.batch.day)
+  require if source.purchase is not none {
+    every index, lot in lots {
+      after.left[index] == 0 or not is_good_on(supply, lot, source.batch.day)
+    }
   }
 
-  is_sealed = start.lots[at].opened is none
-  amount =
-    min(tally.left[at], if is_sealed { tally.missing.ceil_div(supply.bag) } else { tally.missing })
+  claim after.is_left_by(supply, sources + [source])
+  claim is_sound_after(supply, sources, source)
+
+  prove lots == lots_of(supply, sources)
+  prove every at: Int {
+    if at < 0 or at >= lots.size { drawn(source.draws, at) == 0 }
+  }
+
+  prove buys_last(supply, sources, source)
+}
+
+// A shelf, with no limit on its numbers.
+spec data Tally { rests: List<Lot>, left: List<Int>, order: List<Int> }
+
+spec fn Shelf.tally(self) -> Tally { Tally { rests: @rests, left: @left, order: @order } }
+
+spec fn cleared_out(supply: Supply, tally: Tally, day: Day) -> Tally {
+  lots = supply.lots + tally.rests
+  first_good = tally.order.find_where(at => not is_gone(supply, lots, tally.left, at, day))
+  Tally { ..tally, order: tally.order[(first_good else tally.order.size)..] }
+}
+
+spec fn with_rest(supply: Supply, tally: Tally, rest: Lot) -> Tally {
+  lots = supply.lots + tally.rests
+  place = tally.order.find_where(
+    at => lots.get(at) is some(lot) and turn(supply, lot) > turn(supply, rest)
+  ) else tally.order.size
   Tally {
-    ..tally,
-    left: tally.left.with_item_at(at, tally.left[at] - amount),
-    missing: tally.missing - if is_sealed { amount * supply.bag } else { amount },
+    rests: tally.rests + [rest],
+    left: tally.left + [Int(rest.amount)],
+    order: tally.order[..place] + [tally.left.size] + tally.order[place..],
+  }
+}
+
+// What's in each lot, the grams that a batch still wants, and the lot that it drew on last.
+spec data Drawing { left: List<Int>, missing: Int, last: Int? }
+
+// How things stand once a batch has taken all that it can from the lots in `order`.
+spec fn after_draws(
+  supply: Supply,
+  lots: [Lot],
+  order: [Int],
+  start: Drawing,
+  day: Int,
+) -> Drawing {
+  claim result.left.size == start.left.size
+
+  at = order.last() else return start
+  now = after_draws(supply, lots, order[..order.size - 1], start, day)
+  if not (0 <= at < now.left.size and at < lots.size) { return now }
+  if now.missing <= 0 or now.left[at] == 0 or not is_good_on(supply, lots[at], day) { return now }
+  is_sealed = lots[at].opened is none
+  amount = min(now.left[at], if is_sealed { now.missing.ceil_div(supply.bag) } else { now.missing })
+  Drawing {
+    left: now.left.with_item_at(at, now.left[at] - amount),
+    missing: now.missing - if is_sealed { amount * supply.bag } else { amount },
     last: at,
   }
 }
 
-spec fn after_putting_back(supply: Supply, tally: Tally, day: Day, rest: Lot) -> Tally {
-  kept = tally.order.filter(
-    at => tally.left.get(at) is some(left)
-      and left > 0
-      and tally.lots.get(at) is some(lot)
-      and not has_spoiled(supply, lot, day)
-  )
-  place =
-    kept.count(at => tally.lots.get(at) is some(lot) and turn(supply, lot) <= turn(supply, rest))
-  Tally {
-    lots: tally.lots + [rest],
-    left: tally.left + [Int(rest.amount)],
-    order: kept[..place] + [tally.lots.size] + kept[place..],
+proof fn no_more_is_drawn(
+  supply: Supply,
+  lots: [Lot],
+  order: [Int],
+  start: Drawing,
+  day: Int,
+  done: Int,
+) {
+  require 0 <= done <= order.size
+  require after_draws(supply, lots, order[..done], start, day).missing <= 0
+  claim after_draws(supply, lots, order, start, day)
+    == after_draws(supply, lots, order[..done], start, day)
+
+  if done < order.size {
+    no_more_is_drawn(supply, lots, order[..order.size - 1], start, day, done)
   }
+}
+
+// The tally after one batch, or none if it lacks bags that can't be bought in time.
+spec fn after_serving(supply: Supply, today: Int, before: Tally, day: Day, grams: Int) -> Tally? {
+  opaque
+
+  claim if day >= today + supply.lead_days { result is not none }
+
+  lots = supply.lots + before.rests
+  cleared = cleared_out(supply, before, day)
+  start = Drawing { left: before.left, missing: grams, last: none }
+  end = after_draws(supply, lots, cleared.order, start, day)
+  if end.missing > 0 and day < today + supply.lead_days { return none }
+  tally = Tally { ..cleared, left: end.left }
+  spare = if end.missing > 0 {
+    end.missing.ceil_div(supply.bag) * supply.bag - end.missing
+  } else {
+    -end.missing
+  }
+
+  if not 0 < spare < supply.bag or supply.keeps_days is none { return tally }
+  opened = time.DayNumber.of(day) else return tally
+  expires = if end.missing <= 0 and end.last is some(at) { lots.get(at)?.expires } else { none }
+  with_rest(supply, tally, Lot { line: 0, amount: spare, expires, opened })
 }
 
 // The tally after these batches, or none if one lacks bags that can't be bought in time.
@@ -61,22 +172,11 @@ spec fn left_after(
   batches: [Batch],
 ) -> Tally? {
   supply = farm.supplies.get(Int(id)) else return none
-  batch = batches.last() else return Tally {
-    lots: supply.lots,
-    left: supply.lots.map(lot => Int(lot.amount)),
-    order: order.map(at => Int(at)),
-  }
-
+  batch = batches.last()
+    else return Tally { rests: [], left: supply.lots.map(lot => Int(lot.amount)), order }
   before = left_after(farm, id, today, order, batches[..batches.size - 1]) else return none
   if recipe_grams(farm, batch, id) == 0 { return before }
-  start = Tally { ..before, missing: batch.blocks * recipe_grams(farm, batch, id), last: -1 }
-  tally = after_draws(supply, start, batch.day, start.order.size)
-  if tally.missing > 0 and batch.day < today + supply.lead_days { return none }
-  spare = (-tally.missing).floor_mod(supply.bag)
-  if spare == 0 or supply.keeps_days is none { return tally }
-  opened = time.DayNumber.of(batch.day) else return tally
-  expires = if tally.missing > 0 { none } else { tally.lots.get(tally.last)?.expires }
-  after_putting_back(supply, tally, batch.day, Lot { line: 0, amount: spare, expires, opened })
+  after_serving(supply, today, before, batch.day, batch.blocks * recipe_grams(farm, batch, id))
 }
 
 proof fn a_lack_is_final(
