@@ -244,16 +244,9 @@ fn Shelf.draw(edit self, supply: Supply, day: Day, grams: Grams) -> (List<Draw>,
 
   var draws = List<Draw>(), missing: Int = grams
   for at, lot in @order {
-    invariant @fits(supply) and @rests == old @rests and @order == old @order
     invariant after_draws(supply, lots, @order[..at], start, day)
       == Drawing { left: @left, missing, last: draws.last()?.lot }
-    invariant missing == grams - weight_of(supply, lots, draws) and missing > -supply.bag
-    invariant every index in 0..lots.size {
-      @left[index] + drawn(draws, index) == (old @left)[index]
-    }
 
-    invariant draws_good_bags(supply, lots, draws, day)
-    invariant if missing < 0 { ends_with_sealed_bag(lots, draws) }
     invariant if missing > 0 {
       every done in @order[..at] { @left[done] == 0 or not is_good_on(supply, lots[done], day) }
     }

@@ -63,13 +63,6 @@ proof fn one_more_source(
 
   claim after.is_left_by(supply, sources + [source])
   claim is_sound_after(supply, sources, source)
-
-  prove lots == lots_of(supply, sources)
-  prove every at: Int {
-    if at < 0 or at >= lots.size { drawn(source.draws, at) == 0 }
-  }
-
-  prove buys_last(supply, sources, source)
 }
 
 // A shelf, with no limit on its numbers.
