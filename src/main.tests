@@ -54,9 +54,14 @@ test "wrong dates from Python give no plan at all" with scenarios {
   })
 }
 
+fn sample_with_opened_bags() -> List<u8> {
+  opened = "[stock]\nchopped straw | 7 kg | opened 2026-12-07 | expires 2027-01-20\n"
+  sample.replace("Feed\n", "Feed | keeps 60 days\n").replace("[stock]\n", opened)
+}
+
 // Changes one byte of the sample, or cuts it off there.
 test "a damaged file is planned or refused, and never crashes" (position: u16, byte: u8?) {
-  var bytes = copy sample
+  var bytes = if each(false, true) { sample_with_opened_bags() } else { copy sample }
   index = Int(position) % bytes.size
   if byte is some(new) { bytes[index] = new } else { bytes.truncate(index) }
   farm = farm_file.parse(bytes.utf8_lossy()) catch _ { return }

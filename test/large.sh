@@ -1,5 +1,5 @@
 #!/bin/sh
-# Plans a farm far larger than a real one, and one that has every number at its limit.
+# Plans farms far larger than a real one, and one that has every number at its limit.
 set -eu
 
 # 20 crops and 100 restaurants, with standing orders for five years. Stock is scarce at first.
@@ -27,6 +27,33 @@ set -eu
 # Those are 262 weeks, counting 2026-W53, and every order is on its week's sheet.
 test "$(grep -cE '  (covered|SHORT by .*)$' out)" = $((20 * 100 * 262))
 grep -q "^SHORT: $(grep -c ' SHORT by ' out | sed 's/...$/,&/') of 524,000 orders" out
+
+# The same farm, if its opened bags keep. Each order still has its line, and less is bought.
+bought() { awk '/ pellets .* from Mill / { gsub(",", "", $1); bags += $1 } END { print bags }' out; }
+before=$(bought)
+sed -E 's/(Mill|Lab)$/& | keeps 14 days/' farm > keeping
+"$PROGRAM" keeping --from 2026-W52 > out
+test "$(grep -cE '  (covered|SHORT by .*)$' out)" = $((20 * 100 * 262))
+test "$(bought)" -lt "$before"
+
+# A batch on every Monday for 3,000 years. Each leaves spawn to spoil, and straw that keeps ten
+# years. The first two use up 100,000 opened bags.
+cat > farm <<'END'
+[supplies]
+spawn | spawn     | 10 kg    | 0 days | Lab  | keeps 0 days
+straw | substrate | 10000 kg | 0 days | Mill | keeps 3650 days
+[crops]
+oyster | spawn | 100 g | straw | 50 kg
+[flushes]
+oyster | 21 days | 1 kg
+[orders]
+Anna | oyster | 1 kg | 2027-W05 to 5027-W04
+[stock]
+END
+seq 100000 | sed 's/.*/straw | 1 g | opened 2027-01-04/' >> farm
+"$PROGRAM" farm --from 2027-W02 > out
+test "$(grep -cE '^  spawn +9.9 kg +opened' out)" = "$(grep -c '  covered$' out)"
+test "$(grep -oF '0.001 kg from the bag opened 2027-01-04' out | wc -l)" = 100000
 
 cat > farm <<'END'
 [supplies]
