@@ -47,9 +47,9 @@ don't matter, and a line that begins with `#` is a comment. Weeks are ISO 8601 w
 tab comes straight after the `#`. So to comment out an order, put `#` and a space before it.
 
     [supplies]
-    # name       | kind      | bag    | lead time | supplier
+    # name       | kind      | bag    | lead time | supplier         | how long an opened bag keeps
     oyster spawn | spawn     | 2.5 kg | 10 days   | Northwoods Spawn
-    straw        | substrate | 12 kg  | 2 days    | Miller's Feed
+    straw        | substrate | 12 kg  | 2 days    | Miller's Feed    | keeps 60 days
 
     [crops]
     # name | spawn        | per block | substrate | per block
@@ -61,9 +61,11 @@ tab comes straight after the `#`. So to comment out an order, put `#` and a spac
     oyster | 36 days                | 350 g
 
     [stock]
-    # Unopened bags. Spawn needs its expiry date, and bags on order need the day they arrive.
+    # Sealed bags. Spawn needs its expiry date, and bags on order need the day they arrive.
     oyster spawn | 3 bags | expires 2027-01-20
     straw        | 4 bags | arrives 2026-12-16
+    # One opened bag, with the weight that's left in it.
+    straw        | 7 kg   | opened 2026-12-07
 
     [growing]
     # crop | size      | inoculated
@@ -74,14 +76,38 @@ tab comes straight after the `#`. So to comment out an order, put `#` and a spac
     Chez Anna    | oyster | 7 kg | 2026-W52 to 2027-W06
     Harbor Grill | oyster | 4 kg | 2027-W02
 
-The program never changes the file. After you follow a Monday's sheet, take the opened bags out of
-`[stock]`, add what you bought with its `arrives` date, and add the new batches to `[growing]`.
-Once a batch is under `[growing]`, its bags must be out of `[stock]`, even if it's dated later this
-week. Otherwise they're counted twice.
+**An opened bag is used again** if its supply's row ends with `keeps`, from 0 to 3,650 days.
+Otherwise each bag goes to one batch. Any crop may use it, from the day that it's opened through
+that many days later, but never on or after its expiry date. So `keeps 0 days` shares it on that day
+only. Its row under `[stock]` may have `expires` too, and spawn's must. It can't have `arrives`,
+weigh more than a full bag, or be opened after the first sheet's Sunday.
+
+The sheets say which bags a batch takes from, and what's left in them. For this file, in 2026-W51:
+
+    Inoculate
+      oyster          3 blocks  first flush 2027-01-05
+        oyster spawn  0.75 kg   1 bag from stock (line 17)
+        straw         4.5 kg    4.5 kg from the bag opened 2026-12-07 (line 20)
+    Left over
+      straw  2.5 kg  opened 2026-12-07, good through 2027-02-05
+
+**After you follow a Monday's sheet,** update the file. The program never changes it.
+1. Take the sealed bags that you opened out of `[stock]`, and delete the row of each opened bag that
+   you took from. Leave the rows of the other opened bags as they are.
+2. Label each bag under Left over, and give it a row with that weight and its `opened` date. If the
+   bag has an expiry date, add that too. After the sheet above, lines 17 and 20 become:
+
+       oyster spawn | 2 bags | expires 2027-01-20
+       straw        | 2.5 kg | opened 2026-12-07
+
+3. Add the bags that you bought and haven't opened, with their `arrives` date.
+4. Add the new batches to `[growing]`. Once a batch is there, what it uses must be out of `[stock]`,
+   even if it's dated later this week. Otherwise that's counted twice.
 
 **When stock or a harvest is scarce,** the order that's due first gets it, and within a week, the
 one that's listed first. An order that can wait for a purchase leaves the stock to one that can't.
-The bags that expire first are used first. [NOTES.md](NOTES.md) has the finer rules.
+The bag whose last good day comes first is used first, whether it's opened or sealed.
+[NOTES.md](NOTES.md) has the finer rules.
 
 **An order is at risk** if it's due after the first week, and next Monday's plan would send it less
 than this one does. That can happen because each run shares scarce stock afresh. Every such order
@@ -113,22 +139,27 @@ the sheets. They cover every run that gets that far.
 - A new batch starts on a Monday, and never before the first. A crop has at most one on a Monday.
 - Nothing is bought before the first Monday. Each purchase is made on the last Monday from which it
   arrives by its batch's inoculation day.
-- No batch is given a bag from stock that has expired or hasn't arrived, and no row of stock gives
-  more bags than it has.
-- Each new batch has its own whole bags of both spawn and substrate, which hold enough for its
-  recipe, with no bag to spare.
+- No batch is given a bag from stock that has expired or hasn't arrived. Nothing is taken from an
+  opened bag before it's opened, after its keeping time, or on or after its expiry date.
+- No bag is opened twice, since no row of stock gives more sealed bags than it has. No opened bag
+  gives more than is left in it.
+- Each new batch gets the full weight of both its spawn and its substrate, with less than a bag to
+  spare. If the supply has `keeps`, just that rest is kept, with its bag's expiry date. Otherwise
+  no other batch gets it.
+- Nothing is bought for a batch while a bag that it could use, opened or sealed, is left.
 - The scheduler never picks a batch that there are no bags for, so the program can't stop for that.
 
 **Proved of the orders at risk** (src/risk.stet):
 - They're found by running the same planner a week on, with all the later orders, on the farm as the
-  first sheet leaves it: today's batches are growing, just their bags are gone, and what's bought
-  today for later batches is in stock from the day that it arrives.
+  first sheet leaves it: today's batches are growing, just what they took is gone, the rests that
+  they leave are in stock with their dates, and so is what's bought today for later batches, from
+  the day that it arrives.
 - That plan sends each order at least as much as today's, unless the order is found to be at risk.
   No kind of plan is excepted.
 - An order is found to be at risk only if it gets less, and both weights are those of the two plans.
 
 **Proved of two sums that the sheets use** (src/stock.stet): the bags to buy add up to the batches'
-purchases, and a row's unused bags are those that no batch takes. Printing them is only tested.
+purchases, and a row's unused bags or weight are what no batch takes. Printing them is only tested.
 
 **Checked on every run:** Python's `date.fromisocalendar` supplies the Mondays. Each has to be seven
 days after the one before, across New Year's too, and to be the Monday of the week that it's named
@@ -139,12 +170,13 @@ overflows, or if an index or a date is out of range. Those aren't all proved to 
 - Reading the file, that a valid one is accepted, and choosing the coming Monday. Random farms are
   written out and read back, and mistakes are tried by examples. That no order is taken for a
   comment is tried on hundreds of ways to begin its row.
-- All that's printed. src/audit.tests reads the sheets of random farms and follows them as the
-  grower would: it buys, opens bags, picks and delivers, and compares that with her file.
+- All that's printed, and which bags are listed as left over. src/audit.tests reads the sheets of
+  random farms and follows them as the grower would: it buys, opens bags, picks and delivers, and
+  compares that with her file.
 - What's grown for an order that can't wait for a purchase, that no block could be added for a
   short order, and the reason that's given for it. Also who gets scarce stock or a scarce harvest,
-  that nothing is bought while a good bag stays on the shelf, and that the planning ends. Those are
-  tried on random farms, against slow models.
+  which bag a batch takes from first, that no other way of opening the bags would go further, and
+  that the planning ends. Those are tried on random farms, against slow models.
 - That each order at risk is printed once and in turn, and that editing the file gives the farm that
   the proof speaks of. src/audit.tests follows the first sheet, edits the file, runs the program a
   week later and compares every delivery, for every kind of plan.
