@@ -166,9 +166,9 @@ fn has_spoiled(supply: Supply, lot: Lot, day: Day) -> Bool {
 }
 
 fn is_usable(supply: Supply, lot: Lot, day: Day) -> Bool {
+  if lot.arrives is some(arrival) and day < arrival { return false }
+  if lot.opened is some(opened) and day < opened { return false }
   not has_spoiled(supply, lot, day)
-    and day >= (lot.arrives else day)
-    and day >= (lot.opened else day)
 }
 
 fn grams_per_block(crop: Crop, id: SupplyId) -> Grams {
