@@ -22,6 +22,8 @@ None.
 12. Nothing is taken from an opened bag before it's opened, after its keeping time, or on or after
     its expiry date.
 13. Nothing is bought for a batch while a bag that it could use, opened or sealed, is left.
+14. No sheet has me buy from a supplier in a week when it's closed.
+15. A purchase is moved no further than it has to be.
 
 ## Other rules
 - Spawn can't be used on its expiry date.
@@ -48,6 +50,12 @@ None.
 - The orders at risk come ahead of the other notes, by week and then in the file's order.
 - Purchases are ordered on Mondays, as late as they can be. Bags that arrive on a Monday can be used
   that day. A bag that the plan buys has no expiry date, so only `keeps` limits the use of its rest.
+- A purchase can't move back past the first sheet (rule 2). If its supplier is closed on every Monday
+  that would do, the batch has only the stock, and an order that's short for it "can't get enough"
+  of that supply in time.
+- Bags that are bought ahead are for their own batch, so no other batch of that plan could use them
+  (rule 13). Once they're in `[stock]`, a later plan shares them like any other bags.
+- A closed week may be in any year up to 9999, and doesn't count toward how far the plan runs.
 - Substrate may have an expiry date too, and it's treated like spawn's.
 - A growing batch or an opened bag may be dated up to the first sheet's Sunday. A later one is
   refused.
