@@ -1,6 +1,7 @@
 // What the grower's file says.
 import time { DayNumber }
 import ./calendar { Day, WeekNumber }
+import ./closures { Closures }
 import ./weights { Weight }
 
 // These limits are far beyond any farm's. A larger number is a slip of the keyboard.
@@ -28,6 +29,7 @@ pub data Supply {
   supplier: Text,
   keeps_days: Days? = none,  // How long an opened bag keeps. Without it, a bag goes to one batch.
   lots: List<Lot> = [],
+  closed: Closures = Closures.of([]),  // These are its supplier's.
 }
 
 // Sealed bags that are on hand, or that are already ordered if `arrives` is given. If `opened` is

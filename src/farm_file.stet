@@ -1,9 +1,13 @@
 // Reads the farm file. README.md describes its format.
 import unicode
+import ./calendar { Calendar, Monday, WeekNumber }
+import ./closures { Closures, Span }
+import ./demand { OffCalendar }
 import ./farm {
   Amount, Batch, Booking, Crop, CropId, Days, Farm, Flush, Flushes, Growing, Ingredient, Kind, Lot,
   Supply, SupplyId,
 }
+import ./iso_weeks { Year }
 import ./rows { Row }
 import ./weights { kg }
 
@@ -19,6 +23,7 @@ pub fn parse(text: Str) -> Farm {
   for row in flush_rows { _ = find_crop(farm, row, row.cells[0]) }
   for row in all.filter(each => each.section is :growing) { add_growing(edit farm, row) }
   for row in all.filter(each => each.section is :orders) { add_booking(edit farm, row) }
+  add_closures(edit farm, all.filter(each => each.section is :closed))
 
   farm
 }
@@ -152,9 +157,7 @@ fn add_growing(edit farm: Farm, row: Row) {
 fn add_booking(edit farm: Farm, row: Row) {
   crop = find_crop(farm, row, row.cells[1])
   weight = row.weight(row.cells[2])
-  (from, to) = row.cells[3].cut_text(" to ")
-  first = row.week(from.trim())
-  last = row.week((to else from).trim())
+  (first, last) = row.weeks(row.cells[3])
   if last < first { fail row.mistake("the order ends before it begins") }
   farm.bookings.push(Booking {
     line: row.line,
@@ -164,4 +167,29 @@ fn add_booking(edit farm: Farm, row: Row) {
     first,
     last,
   })
+}
+
+fn add_closures(edit farm: Farm, closed_rows: [Row]) {
+  var by_supplier = Map.of(farm.supplies, each => (unicode.name_key(each.supplier), List<Span>()))
+  var years = Map<Year, Calendar>()
+  for row in closed_rows {
+    name = row.cells[0]
+    edit spans = by_supplier.get(unicode.name_key(name))
+      else fail row.mistake("\"{name}\" isn't the supplier of anything under [supplies]")
+    (from, to) = row.weeks(row.cells[1])
+    first = find_monday(edit years, row, from)
+    last = find_monday(edit years, row, to)
+    if last < first { fail row.mistake("the closed weeks end before they begin") }
+    spans.push(Span { first, last })
+  }
+
+  for edit supply in farm.supplies {
+    supply.closed = Closures.of(by_supplier[unicode.name_key(supply.supplier)])
+  }
+}
+
+// A closed week may be far outside the plan's calendar, so each year that's named gets its own.
+fn find_monday(edit years: Map<Year, Calendar>, row: Row, week: WeekNumber) -> Monday {
+  if not years.has(week.year) { years[week.year] = Calendar.load(week.year, week.year) }
+  years[week.year].monday(week) else fail row.mistake("{OffCalendar.no_such_week(week)}")
 }

@@ -5,7 +5,7 @@ import ./helpers { day, recipes }
 import ./random_files { random_file }
 
 fn mistake_in(text: Str) -> Text {
-  _ = parse(text) catch mistake { return "{mistake.line}: {mistake.message}" }
+  _ = parse(text) catch Mistake(mistake) { return "{mistake.line}: {mistake.message}" }
   "none"
 }
 
@@ -86,6 +86,35 @@ test "a crop's flushes, batches and orders can name it in another case" {
   rows = "[flushes]\nOYSTER | 50 days | 1 g\n[growing]\nOYSTER | 1 block | 2026-12-08\n"
     + "[orders]\nAnna | OYSTER | 1 kg | 2026-W53"
   expect parse(recipes + rows) == parse(recipes + rows.replace("OYSTER", "oyster"))
+}
+
+test "closed weeks go to each of the supplier's supplies, whatever the capitals" {
+  rows = "[Closed]\nSPORE CO | 2027-W03 to 9999-W52\nspore co | 2026-W53\nSpore Co | 0001-W01\n"
+  closed = Closures.of([
+    Span { first: day("0001-01-01"), last: day("0001-01-01") },
+    Span { first: day("2026-12-28"), last: day("2026-12-28") },
+    Span { first: day("2027-01-18"), last: day("9999-12-27") },
+  ])
+  expect parse(rows + recipes).supplies.map(each => each.closed)
+    == [closed, closed, Closures.of([])]
+}
+
+expect parse(recipes + "[closed]") == parse(recipes)
+
+test "a mistake in closed weeks is reported with its line" {
+  (row, message) = each(
+    ("Mill | 2027-W01", `"Mill" isn't the supplier of anything under [supplies]`),
+    ("sawdust | 2027-W01", `"sawdust" isn't the supplier`),
+    ("The Mill", "a row of [closed] has: supplier | WEEK, or WEEK to WEEK"),
+    ("The Mill | 2027-W01 | 2027-W02", "a row of [closed] has"),
+    ("The Mill | 2027-W54", "expected a week"),
+    ("The Mill | 2027-W01 to 2027-01-11", "expected a week"),
+    ("The Mill | 2025-W53", "there's no 2025-W53, since 2025 has only 52 weeks"),
+    ("The Mill | 2027-W53 to 2028-W01", "there's no 2027-W53"),
+    ("The Mill | 2027-W01 to 9999-W53", "there's no 9999-W53"),
+    ("The Mill | 2027-W01 to 2026-W53", "the closed weeks end before they begin"),
+  )
+  expect mistake_in("{recipes}[closed]\n{row}").starts_with("13: {message}")
 }
 
 test "a random farm reads back from its file" (seed: Int) {

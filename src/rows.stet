@@ -12,6 +12,7 @@ pub table Section | columns: Str                                         | min_c
   stock           | "supply | bags or a weight, and up to two of | expires DATE | arrives DATE | opened DATE" | 2 | 4
   growing         | "crop | blocks | date inoculated"                    | 3                                      | 3
   orders          | "restaurant | crop | weight | WEEK, or WEEK to WEEK" | 4                                      | 4
+  closed          | "supplier | WEEK, or WEEK to WEEK"                   | 2                                      | 2
 }
 
 // It has as many cells as its section allows, and none is blank.
@@ -101,8 +102,14 @@ pub fn Row.days(self, text: Str) -> Days {
   fail @expected("a time such as 10 days, up to 3650 days", text)
 }
 
-pub fn Row.week(self, text: Str) -> WeekNumber {
+fn Row.week(self, text: Str) -> WeekNumber {
   WeekNumber.read(text) else fail @expected("a week such as 2027-W05", text)
+}
+
+// Returns the first week and the last, which are the same if only one is written.
+pub fn Row.weeks(self, text: Str) -> (WeekNumber, WeekNumber) {
+  (from, to) = text.cut_text(" to ")
+  (@week(from.trim()), @week((to else from).trim()))
 }
 
 pub fn Row.date(self, text: Str) -> Day {
