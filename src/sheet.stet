@@ -141,7 +141,8 @@ fn expiry_notes(farm: Farm, plan: Plan, until: Day) -> List<Text> {
   notes
 }
 
-// A Monday's purchases of one supply make one row. They're all for the same inoculation day.
+// A Monday's purchases of one supply make a row for each inoculation day. The earliest is first,
+// since the sources are in that order.
 fn purchase_rows(farm: Farm, plan: Plan) -> Map<Monday, Rows> {
   var rows = Map<Monday, Rows>()
   for allotment in plan.allotments {

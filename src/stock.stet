@@ -147,9 +147,10 @@ pub spec fn is_sound(
     }
 }
 
-// Returns the last Monday on which an order would arrive by `day`, unless that's already past.
+// Returns the last Monday on which the supplier takes an order that would arrive by `day`, unless
+// that's already past.
 pub fn buying_day(supply: Supply, today: Monday, day: Day) -> Monday? {
-  monday = monday_of(day - supply.lead_days)
+  monday = supply.closed.last_open(monday_of(day - supply.lead_days))
   if monday >= today { monday } else { none }
 }
 
