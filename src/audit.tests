@@ -206,14 +206,19 @@ fn Pile.origin(self) -> Text {
   if @line is some(line) { "from {name} (line {line})" } else { "from {name}" }
 }
 
-// What's bought has to be used on the day that it's for, within a week of its arrival.
-fn buy(farm: Farm, monday: Day, cells: [Text]) -> Pile {
-  supply = farm.supplies.first_where(each => cells[1] == "{each.name} ({kg(each.bag)})")
+// What's bought has to be used on the day that it's for. The supplier is open, and is closed on
+// each later Monday that would do.
+fn buy(file: FarmFile, monday: Day, cells: [Text]) -> Pile {
+  supply = file.farm.supplies.first_where(each => cells[1] == "{each.name} ({kg(each.bag)})")
     else panic("no such supply")
   arrival = monday + supply.lead_days
   needed = day(cells[3].last_bytes(10))
   expect cells[2..] == ["from {supply.supplier}", "arrives {date(arrival)}, for {date(needed)}"]
-  expect number(cells[0]) > 0 and arrival <= needed < arrival + 7
+  expect number(cells[0]) > 0 and arrival <= needed
+  for other in monday..=needed - supply.lead_days by 7 {
+    expect file.closed.has((supply.supplier, other)) == (other > monday)
+  }
+
   Pile {
     supply: supply.name,
     amount: number(cells[0]),
@@ -304,7 +309,7 @@ fn next_mondays_file(file: FarmFile, first: Page) -> FarmFile {
   }
 
   for cells in first.under("Buy") {
-    pile = buy(file.farm, file.today, cells)
+    pile = buy(file, file.today, cells)
     if pile.good_from == file.today { continue }
     arrives = cells[3].cut(',').0
     lines.push("{pile.supply} | {bags(pile.amount)} | {arrives} | expires 9999-12-31")
@@ -316,7 +321,7 @@ fn next_mondays_file(file: FarmFile, first: Page) -> FarmFile {
   }
 
   text = lines.join("\n")
-  FarmFile { text, farm: farm_file.parse(text), today: file.today + 7 }
+  FarmFile { ..file, text, farm: farm_file.parse(text), today: file.today + 7 }
 }
 
 // Reads the grams to send from a row under Deliver.
@@ -378,7 +383,17 @@ test "a grower who buys what the sheets say has just the bags that they tell her
   printout = read_plan(file)
   var shelf = farm.supplies.flat_map(supply => stock_piles(supply))
   for page in printout.weeks {
-    for cells in page.under("Buy") { shelf.push(buy(farm, page.monday, cells)) }
+    bought = page.under("Buy").map(cells => buy(file, page.monday, cells))
+
+    // There's one row for each supply and inoculation day, in that order.
+    places = bought.map(
+      pile => (
+        farm.supplies.find_where(each => each.name == pile.supply) else panic("no such supply"),
+        pile.good_from,
+      )
+    )
+    expect places.is_sorted() and Set.of(places).size == places.size
+    shelf.append(bought)
     rows = page.under("Inoculate")
     for index, batch in started(farm, page) {
       crop = farm.crops[batch.crop]

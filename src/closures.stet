@@ -4,7 +4,7 @@ import ./calendar { Monday }
 // The weeks from `first` through `last`.
 pub data Span { first: Monday, last: Monday } where @first <= @last
 
-pub type Closures { spans: List<Span> }
+pub type Closures { pub readonly spans: List<Span> }
   // The spans are in order, with an open week between any two.
   claim are_apart(@spans)
 

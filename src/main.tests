@@ -62,6 +62,9 @@ fn sample_with_opened_bags() -> List<u8> {
 // Changes one byte of the sample, or cuts it off there.
 test "a damaged file is planned or refused, and never crashes" (position: u16, byte: u8?) {
   var bytes = if each(false, true) { sample_with_opened_bags() } else { copy sample }
+  bytes.extend(
+    each("", "[closed]\nNorthwoods Spawn | 2026-W52 to 2027-W01\nMiller's Feed | 2026-W51\n")
+  )
   index = Int(position) % bytes.size
   if byte is some(new) { bytes[index] = new } else { bytes.truncate(index) }
   farm = farm_file.parse(bytes.utf8_lossy()) catch _ { return }

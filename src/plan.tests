@@ -1,6 +1,7 @@
 // Plans small random farms, and judges each plan by slow models that handle one bag or one block at
 // a time. The models call none of the planner's code.
 import random
+import ./closures { Closures, Span }
 import ./farm { Crop, Flush, Growing, Ingredient, Kind, Lot, Supply }
 import ./risk { Risk }
 
@@ -85,9 +86,20 @@ fn maybe_keeping(take farm: Farm, edit rng: random.Rng) -> Farm {
   farm
 }
 
+// Gives the farm as it is, and then with suppliers that are closed in about a third of the weeks.
+fn maybe_closing(take farm: Farm, edit rng: random.Rng) -> Farm {
+  if each(true, false) { return farm }
+  for edit supply in farm.supplies {
+    mondays = List.filled_by(rng.below(7), _ => today + 7 * (rng.below(9) - 1))
+    supply.closed = Closures.of(mondays.map(monday => Span { first: monday, last: monday }))
+  }
+
+  farm
+}
+
 fn any_farm(edit rng: random.Rng) -> Farm {
   farm = if each(false, true) { expiring_farm(edit rng) } else { random_farm(edit rng, 30) }
-  maybe_keeping(farm, edit rng)
+  maybe_closing(maybe_keeping(farm, edit rng), edit rng)
 }
 
 fn random_orders(edit rng: random.Rng, farm: Farm) -> List<Order> {
@@ -156,6 +168,13 @@ fn is_good(bag: Lot, keeps: Int, day: Int) -> Bool {
   (bag.opened else bag.arrives else day) <= day <= last_good_day(bag, keeps)
 }
 
+// The day on which bags would arrive, if they were bought as soon as the supplier is open.
+fn first_arrival(supply: Supply) -> Int {
+  var monday = today
+  while supply.closed.spans.any(span => span.first <= monday <= span.last) { monday += 7 }
+  monday + supply.lead_days
+}
+
 // Takes one gram at a time, each from the good bag whose last good day comes first.
 fn model_has_grams(farm: Farm, id: SupplyId, keeps: Int, batches: [Batch]) -> Bool {
   supply = farm.supplies[id]
@@ -166,7 +185,7 @@ fn model_has_grams(farm: Farm, id: SupplyId, keeps: Int, batches: [Batch]) -> Bo
   })
 
   for batch in batches
-      .filter(each => each.day < today + supply.lead_days)
+      .filter(each => each.day < first_arrival(supply))
       .sorted_by(each => each.day) {
     crop = farm.crops[batch.crop]
     for ingredient in [crop.spawn, crop.substrate].filter(each => each.supply == id) {
@@ -188,7 +207,7 @@ fn model_has_bags(farm: Farm, id: SupplyId, batches: [Batch]) -> Bool {
   if supply.keeps_days is some(keeps) { return model_has_grams(farm, id, keeps, batches) }
   bags = supply.lots.flat_map(lot => List.filled(lot.amount, lot))
   var used_on = List<Int?>.filled(bags.size, none)
-  for batch in batches.filter(each => each.day < today + supply.lead_days) {
+  for batch in batches.filter(each => each.day < first_arrival(supply)) {
     crop = farm.crops[batch.crop]
     for ingredient in [crop.spawn, crop.substrate].filter(each => each.supply == id) {
       for _ in 0..(batch.blocks * ingredient.per_block).ceil_div(supply.bag) {
@@ -297,7 +316,7 @@ test "no block could be added for a short order, and the reason that's given is 
 
 test "nothing is bought while a good bag is left on the shelf" (seed: Int) {
   var rng = random.new(seed)
-  farm = maybe_keeping(random_farm(edit rng, 10), edit rng)
+  farm = maybe_closing(maybe_keeping(random_farm(edit rng, 10), edit rng), edit rng)
   for allotment in make(farm, today, random_orders(edit rng, farm)).allotments {
     supply = farm.supplies[allotment.supply]
     var lots = copy supply.lots
@@ -367,7 +386,7 @@ test "next Monday's plan keeps this one's promises, but for those at risk" (seed
 
 test "with no early start today and no dropped block, next Monday's plan is the same" (seed: Int) {
   var rng = random.new(seed)
-  farm = maybe_keeping(random_farm(edit rng, 30), edit rng)
+  farm = maybe_closing(maybe_keeping(random_farm(edit rng, 30), edit rng), edit rng)
   orders = random_orders(edit rng, farm)
   plan = make(farm, today, orders)
 

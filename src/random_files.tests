@@ -2,13 +2,14 @@
 import random
 import time
 import ./calendar { Day, WeekNumber }
+import ./closures { Closures, Span }
 import ./farm {
   Batch, Booking, Crop, CropId, Days, Farm, Flush, Growing, Ingredient, Kind, Lot, Supply, SupplyId,
 }
 import ./farm_file
 
-// `today` is the Monday to plan from.
-pub data FarmFile { text: Text, farm: Farm, today: Day }
+// `today` is the Monday to plan from. `closed` has a supplier and a Monday for each closed week.
+pub data FarmFile { text: Text, farm: Farm, today: Day, closed: List<(Text, Day)> = [] }
 
 // This uses Stet's own dates, and neither Python's nor the program's calendar.
 pub fn week_of(day: Day) -> WeekNumber {
@@ -110,7 +111,30 @@ fn FarmFile.add_booking(edit self, edit rng: random.Rng) {
   @farm.bookings.push(Booking { line, restaurant, crop, weight, first, last })
 }
 
-// Each seed gives one file in which no supply keeps, and one in which most do.
+// Gives the file as it is, and then with closed weeks, which may overlap or be past.
+fn maybe_closing(take file: FarmFile, edit rng: random.Rng) -> FarmFile {
+  if each(true, false) { return file }
+  file.text.add("[closed]\n")
+  for supplier in Set.of(file.farm.supplies.map(supply => supply.supplier)) {
+    var spans = List<Span>()
+    for _ in 0..rng.below(4) {
+      first = file.today + 7 * (rng.below(10) - 2)
+      last = first + 7 * rng.below(3)
+      weeks = if first == last { "{week_of(first)}" } else { "{week_of(first)} to {week_of(last)}" }
+      file.text.add("{supplier.upper_ascii()} | {weeks}\n")
+      for monday in first..=last by 7 { file.closed.push((supplier, monday)) }
+      spans.push(Span { first, last })
+    }
+
+    for edit supply in file.farm.supplies {
+      if supply.supplier == supplier { supply.closed = Closures.of(spans) }
+    }
+  }
+
+  file
+}
+
+// Each seed gives files in which no supply keeps, and files in which most do.
 pub fn random_file(seed: Int) -> FarmFile {
   var rng = random.new(seed)
   may_keep = each(false, true)
@@ -124,7 +148,7 @@ pub fn random_file(seed: Int) -> FarmFile {
   for name in ["oyster", "lion's mane", "enoki"] { file.add_crop(edit rng, name) }
   for _ in 0..rng.below(4) { file.add_growing(edit rng) }
   for _ in 0..rng.below(9) { file.add_booking(edit rng) }
-  file
+  maybe_closing(file, edit rng)
 }
 
 // Spawn is slow to come, most of it is about to expire, and the orders are close together. So
@@ -174,5 +198,5 @@ pub fn scarce_file(seed: Int) -> FarmFile {
 
   rng.shuffle(edit orders)
   text.add("[orders]\n{orders.join("")}")
-  FarmFile { text, farm: farm_file.parse(text), today }
+  maybe_closing(FarmFile { text, farm: farm_file.parse(text), today }, edit rng)
 }
