@@ -174,8 +174,11 @@ fn add_closures(edit farm: Farm, closed_rows: [Row]) {
   var years = Map<Year, Calendar>()
   for row in closed_rows {
     name = row.cells[0]
-    edit spans = by_supplier.get(unicode.name_key(name))
-      else fail row.mistake("\"{name}\" isn't the supplier of anything under [supplies]")
+    edit spans = by_supplier.get(unicode.name_key(name)) else {
+      if name.starts_with("#") { continue }  // It's a comment.
+      fail row.mistake("\"{name}\" isn't the supplier of anything under [supplies]")
+    }
+
     (from, to) = row.weeks(row.cells[1])
     first = find_monday(edit years, row, from)
     last = find_monday(edit years, row, to)

@@ -39,6 +39,11 @@ pub fn split(text: Str) -> List<Row> {
       }
     }
 
+    // Under [closed], only the suppliers' names can tell a row that begins with # from a comment.
+    if current == :closed and content.starts_with("#") and fits(:closed, cells_of(content)) {
+      rows.push(Row { section: :closed, line, cells: cells_of(content) })
+    }
+
     if content.is_empty() or content.starts_with("#") { continue }
     if content.starts_with("[") and not content.has('|') {
       current = parse_heading(line, content)
@@ -46,8 +51,8 @@ pub fn split(text: Str) -> List<Row> {
     }
 
     section = current else fail Mistake { line, message: "expected a heading, such as [supplies]" }
-    cells = content.split('|').map(cell => Text(unicode.trim(cell)))
-    if not section.min_cells <= cells.size <= section.max_cells or cells.has("") {
+    cells = cells_of(content)
+    if not fits(section, cells) {
       fail Mistake { line, message: "a row of [{section.name}] has: {section.columns}" }
     }
 
@@ -55,6 +60,12 @@ pub fn split(text: Str) -> List<Row> {
   }
 
   rows
+}
+
+fn cells_of(content: Str) -> List<Text> { content.split('|').map(cell => Text(unicode.trim(cell))) }
+
+fn fits(section: Section, cells: [Text]) -> Bool {
+  section.min_cells <= cells.size <= section.max_cells and not cells.has("")
 }
 
 // "#1 Wok | oyster | ..." may be an order for "#1 Wok", or one for "1 Wok" that's commented out.
