@@ -9,7 +9,11 @@ import ./stock
 import ./weights { Grams }
 
 // The blocks to inoculate. A crop has at most one batch on a Monday, which its orders share.
-pub type Schedule { pub readonly today: Monday, blocks: Map<(Monday, CropId), Blocks> }
+pub type Schedule {
+  pub readonly today: Monday,
+  blocks: Map<(Monday, CropId), Blocks>,
+  mondays: List<Monday>,  // These are the days that have blocks, from the earliest.
+}
   claim every key, blocks in @blocks { key.0 >= @today and blocks > 0 }
 
 spec fn comes_before(a: Batch, b: Batch) -> Bool {
@@ -111,7 +115,11 @@ spec fn Draft.is_for(self, farm: Farm, today: Int, expected: [Harvest], orders: 
 fn Draft.new(farm: Farm, today: Monday, expected: [Harvest], batches: [Batch]) -> Draft {
   claim result.is_for(farm, today, expected, [])
 
-  var draft = Draft { schedule: Schedule { today, blocks: Map() }, unsold: Unsold.new() }
+  var draft = Draft {
+    schedule: Schedule { today, blocks: Map(), mondays: [] },
+    unsold: Unsold.new(),
+  }
+
   draft.unsold.add(expected)
   proof nothing_needs_no_bags(farm, draft.schedule)
   for batch in batches {
@@ -283,6 +291,7 @@ fn Schedule.add_up_to(
   spec before = self
   if possible > 0 {
     @blocks.get_or_insert((monday, crop), 0) += possible
+    add_monday(edit @mondays, monday)
     prove every id: CropId, week: Monday {
       total_yield(farm, @blocks, id, week)
         == total_yield(farm, before.blocks, id, week)
@@ -305,6 +314,11 @@ fn Schedule.add_up_to(
   }
 
   possible
+}
+
+fn add_monday(edit mondays: List<Monday>, monday: Monday) {
+  at = mondays.partition_point(each => each < monday)
+  if mondays.get(at) != monday { mondays.insert(at, monday) }
 }
 
 // Returns the supplies that would run out if these blocks were added.
@@ -335,30 +349,33 @@ fn Schedule.has_bags(self, farm: Farm, id: SupplyId, extra: Batch) -> Bool {
   supply = farm.supplies[id]
   if stock.buying_day(supply, @today, extra.day) is not none { return true }
 
-  var early = List<Batch>(), monday = @today
-  while stock.buying_day(supply, @today, monday) is none {
-    invariant monday >= @today and is_in_order(early)
+  // A supplier may be closed for years, so this skips the weeks that have no batch.
+  first_late = @mondays.find_where(monday => stock.buying_day(supply, @today, monday) is not none)
+  var early = List<Batch>(), mondays = copy @mondays[..(first_late else @mondays.size)]
+  add_monday(edit mondays, extra.day)
+  for at, monday in mondays {
+    invariant is_in_order(early)
     invariant every batch: Batch {
       early.has(batch)
         == (is_planned(@blocks, extra, batch)
           and Int(batch.crop) < farm.crops.size
-          and batch.day < monday)
+          and mondays[..at].has(batch.day))
     }
 
-    for crop: CropId, _ in farm.crops {
+    for crop: CropId, recipe in farm.crops {
       invariant every batch: Batch {
         early.has(batch)
           == (is_planned(@blocks, extra, batch)
             and Int(batch.crop) < farm.crops.size
-            and (batch.day < monday or (batch.day == monday and Int(batch.crop) < Int(crop))))
+            and (mondays[..at].has(batch.day)
+              or (batch.day == monday and Int(batch.crop) < Int(crop))))
       }
 
+      if stock.grams_per_block(recipe, id) == 0 { continue }
       var blocks = @blocks.get((monday, crop)) else 0
       if (monday, crop) == (extra.day, extra.crop) { blocks += extra.blocks }
       if blocks > 0 { early.push(Batch { crop, blocks, day: monday }) }
     }
-
-    monday += 7
   }
 
   proof one_list_decides(farm, id, self, extra, early)

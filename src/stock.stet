@@ -172,7 +172,7 @@ fn is_usable(supply: Supply, lot: Lot, day: Day) -> Bool {
   not has_spoiled(supply, lot, day)
 }
 
-fn grams_per_block(crop: Crop, id: SupplyId) -> Grams {
+pub fn grams_per_block(crop: Crop, id: SupplyId) -> Grams {
   spawn = if crop.spawn.supply == id { crop.spawn.per_block } else { 0 }
   substrate = if crop.substrate.supply == id { crop.substrate.per_block } else { 0 }
   spawn + substrate

@@ -36,6 +36,25 @@ sed -E 's/(Mill|Lab)$/& | keeps 14 days/' farm > keeping
 test "$(grep -cE '  (covered|SHORT by .*)$' out)" = $((20 * 100 * 262))
 test "$(bought)" -lt "$before"
 
+# Holidays only move its purchases.
+{
+  cat farm
+  echo '[closed]'
+  for year in $(seq 2027 2030); do echo "Mill | $year-W51 to $((year + 1))-W02"; done
+} > closing
+"$PROGRAM" closing --from 2026-W52 > out
+test "$(bought)" = "$before"
+grep -qF 'arrives 2028-01-12, for 2028-02-14' out
+
+# One crop's supplier has closed for good.
+{
+  sed '/^spawn 1 /s/Lab$/Gone/' farm
+  printf '[closed]\nGone | 0001-W01 to 9999-W52\n'
+} > closing
+"$PROGRAM" closing --from 2026-W52 > out
+test "$(grep -cE '  (covered|SHORT by .*)$' out)" = $((20 * 100 * 262))
+if grep -q ' from Gone ' out; then exit 1; fi
+
 # A batch on every Monday for 3,000 years. Each leaves spawn to spoil, and straw that keeps ten
 # years. The first two use up 100,000 opened bags.
 cat > farm <<'END'
@@ -54,6 +73,16 @@ seq 100000 | sed 's/.*/straw | 1 g | opened 2027-01-04/' >> farm
 "$PROGRAM" farm --from 2027-W02 > out
 test "$(grep -cE '^  spawn +9.9 kg +opened' out)" = "$(grep -c '  covered$' out)"
 test "$(grep -oF '0.001 kg from the bag opened 2027-01-04' out | wc -l)" = 100000
+
+# The same, with 150,000 rows that close the spawn's supplier for most of each year.
+awk 'BEGIN {
+  print "[closed]"
+  for (year = 5026; year >= 2027; year--)
+    for (week = 3; week <= 52; week++) printf "Lab | %d-W%02d\n", year, week
+}' >> farm
+"$PROGRAM" farm --from 2027-W02 > out
+test "$(grep -c ' from Lab ' out)" = "$(grep -c '  covered$' out)"
+awk '/^===/ { week = $2 } / from Lab / && week !~ /W(01|02|53)/ { exit 1 }' out
 
 cat > farm <<'END'
 [supplies]
