@@ -15,6 +15,8 @@ pub type Schedule {
   mondays: List<Monday>,  // These are the days that have blocks, from the earliest.
 }
   claim every key, blocks in @blocks { key.0 >= @today and blocks > 0 }
+  claim every key, _ in @blocks { @mondays.has(key.0) }
+  claim @mondays.strictly_sorted((a, b) => a < b)
 
 spec fn comes_before(a: Batch, b: Batch) -> Bool {
   a.day < b.day or (a.day == b.day and Int(a.crop) < Int(b.crop))
@@ -35,8 +37,8 @@ pub spec fn Schedule.listed(self) -> [Batch] {
     .map(entry => Batch { crop: entry.key.1, blocks: entry.value, day: entry.key.0 })
 }
 
-// Spawn and substrate that are ordered today would both be here by the Monday whose batch has its
-// first flush in this week.
+// Spawn and substrate that are ordered as soon as their suppliers are open would both be here by
+// the Monday whose batch has its first flush in this week.
 pub spec fn has_time(farm: Farm, today: Int, id: CropId, monday: Int) -> Bool {
   crop = farm.crops.get(Int(id)) else return false
   start = monday - crop.flushes[0].days / 7 * 7
@@ -49,7 +51,7 @@ spec fn can_buy_both(farm: Farm, id: CropId, today: Int, day: Int) -> Bool {
 }
 
 spec fn can_buy(farm: Farm, id: SupplyId, today: Int, day: Int) -> Bool {
-  farm.supplies.get(Int(id)) is some(supply) and today + supply.lead_days <= day
+  farm.supplies.get(Int(id)) is some(supply) and stock.can_arrive(supply, today, day)
 }
 
 // Why no more can be grown for an order.
@@ -317,6 +319,12 @@ fn Schedule.add_up_to(
 }
 
 fn add_monday(edit mondays: List<Monday>, monday: Monday) {
+  proved require mondays.strictly_sorted((a, b) => a < b)
+  claim mondays.strictly_sorted((a, b) => a < b)
+  claim every day: Monday {
+    mondays.has(day) == (day == monday or (old mondays).has(day))
+  }
+
   at = mondays.partition_point(each => each < monday)
   if mondays.get(at) != monday { mondays.insert(at, monday) }
 }
@@ -358,7 +366,7 @@ fn Schedule.has_bags(self, farm: Farm, id: SupplyId, extra: Batch) -> Bool {
     invariant every batch: Batch {
       early.has(batch)
         == (is_planned(@blocks, extra, batch)
-          and Int(batch.crop) < farm.crops.size
+          and stock.recipe_grams(farm, batch, id) > 0
           and mondays[..at].has(batch.day))
     }
 
@@ -366,7 +374,7 @@ fn Schedule.has_bags(self, farm: Farm, id: SupplyId, extra: Batch) -> Bool {
       invariant every batch: Batch {
         early.has(batch)
           == (is_planned(@blocks, extra, batch)
-            and Int(batch.crop) < farm.crops.size
+            and stock.recipe_grams(farm, batch, id) > 0
             and (mondays[..at].has(batch.day)
               or (batch.day == monday and Int(batch.crop) < Int(crop))))
       }

@@ -49,18 +49,30 @@ spec fn draws_good_bags(supply: Supply, lots: [Lot], draws: [Draw], day: Int) ->
   }
 }
 
-// Some bags are ordered on the last Monday that will get them there, and that isn't past.
+// The supplier is open on a Monday that isn't past, and from which bags would arrive by this day.
+pub spec fn can_arrive(supply: Supply, today: Int, day: Int) -> Bool {
+  any monday: Monday {
+    today <= monday <= day - supply.lead_days and not supply.closed.has(monday)
+  }
+}
+
+// Some bags are ordered on a Monday that will get them there, and that isn't past. The supplier is
+// open then, and closed on every later Monday that would do.
 spec fn buys_in_time(supply: Supply, source: Source, today: Int) -> Bool {
   if source.purchase is some(purchase) {
     arrival = purchase.day + supply.lead_days
-    purchase.bags > 0 and today <= purchase.day and arrival <= source.batch.day < arrival + 7
+    purchase.bags > 0
+      and today <= purchase.day
+      and arrival <= source.batch.day
+      and not supply.closed.has(purchase.day)
+      and not can_arrive(supply, purchase.day + 7, source.batch.day)
   } else {
     true
   }
 }
 
 // What the batch's recipe calls for of a supply, for each block.
-spec fn recipe_grams(farm: Farm, batch: Batch, id: SupplyId) -> Int {
+pub spec fn recipe_grams(farm: Farm, batch: Batch, id: SupplyId) -> Int {
   crop = farm.crops.get(Int(batch.crop)) else return 0
   spawn = if crop.spawn.supply == id { crop.spawn.per_block } else { 0 }
   substrate = if crop.substrate.supply == id { crop.substrate.per_block } else { 0 }
@@ -150,6 +162,8 @@ pub spec fn is_sound(
 // Returns the last Monday on which the supplier takes an order that would arrive by `day`, unless
 // that's already past.
 pub fn buying_day(supply: Supply, today: Monday, day: Day) -> Monday? {
+  claim (result is not none) == can_arrive(supply, today, day)
+
   monday = supply.closed.last_open(monday_of(day - supply.lead_days))
   if monday >= today { monday } else { none }
 }

@@ -136,13 +136,13 @@ proof fn no_more_is_drawn(
 spec fn after_serving(supply: Supply, today: Int, before: Tally, day: Day, grams: Int) -> Tally? {
   opaque
 
-  claim if day >= today + supply.lead_days { result is not none }
+  claim if can_arrive(supply, today, day) { result is not none }
 
   lots = supply.lots + before.rests
   cleared = cleared_out(supply, before, day)
   start = Drawing { left: before.left, missing: grams, last: none }
   end = after_draws(supply, lots, cleared.order, start, day)
-  if end.missing > 0 and day < today + supply.lead_days { return none }
+  if end.missing > 0 and not can_arrive(supply, today, day) { return none }
   tally = Tally { ..cleared, left: end.left }
   spare = if end.missing > 0 {
     end.missing.ceil_div(supply.bag) * supply.bag - end.missing
@@ -199,7 +199,7 @@ pub spec fn can_allot(farm: Farm, id: SupplyId, today: Int, batches: [Batch]) ->
 // The batch is made with this supply, and starts before a purchase could arrive.
 pub spec fn needs_stock(farm: Farm, id: SupplyId, today: Int, batch: Batch) -> Bool {
   supply = farm.supplies.get(Int(id)) else return false
-  recipe_grams(farm, batch, id) > 0 and batch.day < today + supply.lead_days
+  recipe_grams(farm, batch, id) > 0 and not can_arrive(supply, today, batch.day)
 }
 
 proof fn early_ones_decide(farm: Farm, id: SupplyId, today: Int, order: [Size], batches: [Batch]) {
@@ -210,7 +210,7 @@ proof fn early_ones_decide(farm: Farm, id: SupplyId, today: Int, order: [Size], 
   spec early =
     left_after(farm, id, today, order, batches.filter(batch => needs_stock(farm, id, today, batch)))
   claim (all is none) == (early is none)
-  claim if every batch in batches { batch.day < today + farm.supplies[id].lead_days } {
+  claim if every batch in batches { not can_arrive(farm.supplies[id], today, batch.day) } {
     all == early
   }
 
