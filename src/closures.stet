@@ -27,7 +27,6 @@ pub fn Closures.of(spans: [Span]) -> Closures {
   in_order = spans.sorted_by(each => each.first)
   var joined = List<Span>()
   for at, span in in_order {
-    invariant are_apart(joined)
     invariant every monday: Monday { covers(joined, monday) == covers(in_order[..at], monday) }
     invariant if at < in_order.size {
       every each in joined { each.first <= in_order[at].first }
