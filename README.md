@@ -76,6 +76,11 @@ tab comes straight after the `#`. So to comment out an order, put `#` and a spac
     Chez Anna    | oyster | 7 kg | 2026-W52 to 2027-W06
     Harbor Grill | oyster | 4 kg | 2027-W02
 
+    [closed]
+    # Weeks in which a supplier takes no orders. This section may be left out.
+    Northwoods Spawn | 2026-W52 to 2026-W53
+    Miller's Feed    | 2027-W01
+
 **An opened bag is used again** if its supply's row ends with `keeps`, from 0 to 3,650 days.
 Otherwise each bag goes to one batch. Any crop may use it, from the day that it's opened through
 that many days later, but never on or after its expiry date. So `keeps 0 days` shares it on that day
@@ -90,6 +95,22 @@ The sheets say which bags a batch takes from, and what's left in them. For this 
         straw         4.5 kg    4.5 kg from the bag opened 2026-12-07 (line 20)
     Left over
       straw  2.5 kg  opened 2026-12-07, good through 2027-02-05
+
+**A purchase that would fall in a closed week moves back** to the last Monday on which its supplier
+is open. The bags arrive the usual lead time later, even in a closed week, and stay sealed until
+their batch's day. Under Buy, a supply has a row for each inoculation day. Here, in 2026-W51:
+
+    Buy
+      1 bag  oyster spawn (2.5 kg)  from Northwoods Spawn  arrives 2026-12-24, for 2026-12-28
+      1 bag  oyster spawn (2.5 kg)  from Northwoods Spawn  arrives 2026-12-24, for 2027-01-04
+      1 bag  oyster spawn (2.5 kg)  from Northwoods Spawn  arrives 2026-12-24, for 2027-01-11
+
+Plan before the holiday: if that Monday is before the first sheet, the batch has only the stock, and
+its orders may be short.
+
+A row of `[closed]` covers every supply from its supplier, which a row of `[supplies]` has to name.
+Rows may overlap, come in any order and be in the past. If a supplier's name begins with `#`, its
+rows still count, and aren't comments.
 
 **After you follow a Monday's sheet,** update the file. The program never changes it.
 1. Take the sealed bags that you opened out of `[stock]`, and delete the row of each opened bag that
@@ -128,17 +149,20 @@ the sheets. They cover every run that gets that far.
 - From the first week on, each week has just the orders that the rows of `[orders]` book for it, in
   the file's order. That includes a week 53. Each row that has an earlier week is recorded as such.
 
+**Proved of the closed weeks** (src/closures.stet): joining a supplier's spans loses no week and adds
+none, however they overlap. Finding each row's supplies and Mondays is only tested.
+
 **Proved of the plan** (src/plan.stet):
 - Every gram of every order is either covered or short, and each short order is listed.
 - A week's harvests add up to exactly what the batches yield in it, and no more than that is
   promised. An order is short only if all of its crop is promised in that week.
-- An order is never short if spawn and substrate that are bought on the first Monday would arrive in
-  time for a batch whose first flush is in its week.
+- An order is never short if spawn and substrate, each bought on the plan's first Monday when its
+  supplier is open, would arrive in time for a batch whose first flush is in its week.
 - No block is started that the orders could do without: with one fewer in any new batch, some order
   would get less.
 - A new batch starts on a Monday, and never before the first. A crop has at most one on a Monday.
-- Nothing is bought before the first Monday. Each purchase is made on the last Monday from which it
-  arrives by its batch's inoculation day.
+- Nothing is bought before the first Monday, or in a week when its supplier is closed. Each purchase
+  is made on the last open Monday from which it arrives by its batch's inoculation day.
 - No batch is given a bag from stock that has expired or hasn't arrived. Nothing is taken from an
   opened bag before it's opened, after its keeping time, or on or after its expiry date.
 - No bag is opened twice, since no row of stock gives more sealed bags than it has. No opened bag
