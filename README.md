@@ -143,21 +143,26 @@ arrives on time and doesn't expire.
 
 ## How sure it is
 The proofs begin with the farm as it was read from the file, and end with the plan that's handed to
-the sheets. They cover every run that gets that far.
+the sheets. They cover every run that gets that far. Reading and printing are only tested.
+
+**The plan and its proofs suppose that what you buy arrives on time and never expires.** Only the
+bags in `[stock]` have expiry dates. So if a sheet buys spawn ahead of a holiday, check for yourself
+that it will last until its batch's day.
 
 **Proved of the orders** (src/demand.stet):
 - From the first week on, each week has just the orders that the rows of `[orders]` book for it, in
-  the file's order. That includes a week 53. Each row that has an earlier week is recorded as such.
+  the file's order. That includes a week 53.
+- Each row that has a week before the first is found, for the note that those weeks are left out.
 
-**Proved of the closed weeks** (src/closures.stet): joining a supplier's spans loses no week and adds
-none, however they overlap. Finding each row's supplies and Mondays is only tested.
+**Proved of the closed weeks** (src/closures.stet): joining a supplier's rows loses no closed
+week and adds none, however they overlap. Matching a row to its supplies and dates is only tested.
 
 **Proved of the plan** (src/plan.stet):
 - Every gram of every order is either covered or short, and each short order is listed.
-- A week's harvests add up to exactly what the batches yield in it, and no more than that is
-  promised. An order is short only if all of its crop is promised in that week.
-- An order is never short if spawn and substrate, each bought on the plan's first Monday when its
-  supplier is open, would arrive in time for a batch whose first flush is in its week.
+- A week's harvests add up to exactly what the batches yield from its Monday to its Sunday, and no
+  more than that is promised. An order is short only if all of its crop is promised in that week.
+- An order is never short if there's time to buy its spawn and substrate, on Mondays when their
+  suppliers are open, and then to start a batch whose first flush is in its week.
 - No block is started that the orders could do without: with one fewer in any new batch, some order
   would get less.
 - A new batch starts on a Monday, and never before the first. A crop has at most one on a Monday.
@@ -170,25 +175,26 @@ none, however they overlap. Finding each row's supplies and Mondays is only test
 - Each new batch gets the full weight of both its spawn and its substrate, with less than a bag to
   spare. If the supply has `keeps`, just that rest is kept, with its bag's expiry date. Otherwise
   no other batch gets it.
-- Nothing is bought for a batch while a bag that it could use, opened or sealed, is left.
-- The scheduler never picks a batch that there are no bags for, so the program can't stop for that.
+- Nothing is bought for a batch while a bag that it could use, opened or sealed, is left. That
+  doesn't count sealed bags that the plan buys for another batch, even if they've arrived.
+- No batch is planned that there are no bags for.
 
 **Proved of the orders at risk** (src/risk.stet):
-- They're found by running the same planner a week on, with all the later orders, on the farm as the
-  first sheet leaves it: today's batches are growing, just what they took is gone, the rests that
-  they leave are in stock with their dates, and so is what's bought today for later batches, from
-  the day that it arrives.
-- That plan sends each order at least as much as today's, unless the order is found to be at risk.
-  No kind of plan is excepted.
+- Next Monday's plan sends each order at least as much as today's, unless the order is found to be
+  at risk. This looks only one week ahead.
 - An order is found to be at risk only if it gets less, and both weights are those of the two plans.
+- That next plan has all the later orders, and the farm as the first sheet leaves it. Today's
+  batches are growing, and just what they took is gone. Their leftovers are in stock with their
+  dates, and so is what's bought today for later batches, from the day that it arrives.
 
 **Proved of two sums that the sheets use** (src/stock.stet): the bags to buy add up to the batches'
-purchases, and a row's unused bags or weight are what no batch takes. Printing them is only tested.
+purchases, and a row's unused bags or weight are what no batch takes.
 
 **Checked on every run:** Python's `date.fromisocalendar` supplies the Mondays. Each has to be seven
 days after the one before, across New Year's too, and to be the Monday of the week that it's named
-for. No year may lose its last week. If that fails, no plan is printed. Nor is one if a total
-overflows, or if an index or a date is out of range. Those aren't all proved to be out of reach.
+for. No year may lose its last week. If that fails, no plan is printed. The program also stops with
+no plan if a total is too large, or a number or a date is out of range. It isn't proved that this
+never happens.
 
 **Only tested:**
 - Reading the file, that a valid one is accepted, and choosing the coming Monday. Random farms are
@@ -197,11 +203,11 @@ overflows, or if an index or a date is out of range. Those aren't all proved to 
 - All that's printed, and which bags are listed as left over. src/audit.tests reads the sheets of
   random farms and follows them as the grower would: it buys, opens bags, picks and delivers, and
   compares that with her file.
-- What's grown for an order that can't wait for a purchase, that no block could be added for a
-  short order, and the reason that's given for it. Also who gets scarce stock or a scarce harvest,
+- That an order that can't wait for a purchase is grown from stock, that no block could be added for
+  a short order, and the reason that's given for it. Also who gets scarce stock or a scarce harvest,
   which bag a batch takes from first, that no other way of opening the bags would go further, and
-  that the planning ends. Those are tried on random farms, against slow models.
+  that the planning ends. Those are tried on random farms, against slower and simpler code.
 - That each order at risk is printed once and in turn, and that editing the file gives the farm that
   the proof speaks of. src/audit.tests follows the first sheet, edits the file, runs the program a
-  week later and compares every delivery, for every kind of plan.
+  week later and compares every delivery.
 - That next Monday's plan is the same as this one, apart from the exception in NOTES.md.
