@@ -958,3 +958,46 @@ test "once the holiday has begun, its batches have only the stock" with scenario
     """
   expect_first_sheet(farm, "2026-W52", stdout)
 }
+
+// What a test adds begins at line 9, under [orders].
+const oyster_farm = """
+  [supplies]
+  spawn | spawn | 1 kg | 10 days | Lab
+  straw | substrate | 10 kg | 2 days | Mill
+  [crops]
+  oyster | spawn | 250 g | straw | 1 kg
+  [flushes]
+  oyster | 21 days | 1 kg
+  [orders]
+
+  """
+
+test "a vertical tab or a form feed ends a comment, and counts as a line" with scenarios {
+  farm = oyster_farm + """
+    Anna | oyster | 4 kg | 2027-W05
+    # new customer\u{b}Bob | oyster | 4 kg | 2027-W05
+    # and another\u{c}Cleo | oyster | 2 kg | 2027-W05
+    [stock]
+    spawn | 1 bag | expires 2026-12-20
+
+    """
+  stdout = """
+    Buying plan from 2026-W51, Monday 2026-12-14
+
+    Every order is covered (3 orders).
+    Notes
+      Unused at expiry on 2026-12-20: 1 bag of spawn (line 15).
+
+    === 2026-W51, Monday 2026-12-14 ===
+    Nothing to do.
+
+    === 2026-W52, Monday 2026-12-21 ===
+    Nothing to do.
+
+    === 2026-W53, Monday 2026-12-28 ===
+    Buy
+      3 bags  spawn (1 kg)  from Lab  arrives 2027-01-07, for 2027-01-11
+
+    """
+  expect_result(farm, "--from 2026-W51 --weeks 3", CommandResult { stdout })
+}
