@@ -1,7 +1,7 @@
 import random
 import unicode
 import ./farm { Mistake }
-import ./helpers { day, recipes }
+import ./helpers { day, line_breaks, recipes, spaces }
 import ./random_files { random_file }
 
 fn mistake_in(text: Str) -> Text {
@@ -132,10 +132,31 @@ test "a random farm reads back from its file" (seed: Int) {
 
 test "a random farm reads back with the same line numbers, however each line ends" (seed: Int) {
   file = random_file(seed)
-  ends: [Str; 6] = ["\n", "\r\n", "\r", "\u{85}", "\u{2028}", "\u{2029}"]
+  ends = line_breaks.map(c => "{c}") + ["\r\n"]
   var rng = random.new(seed), text = ""
   for line in file.text.lines() { text.add("{line}{ends[rng.below(ends.size)]}") }
   expect parse(text) == file.farm
+}
+
+test "a comment runs past any space, and past no line break, in every section" {
+  text = """
+    {recipes}[stock]
+    sawdust | 1 bag
+    [growing]
+    oyster | 1 block | 2026-12-07
+    [orders]
+    Anna | oyster | 1 kg | 2027-W05
+    [closed]
+    The Mill | 2027-W01
+    """
+  expected = parse(text.replace("\n", "\n# a remark\n"))
+  for end in line_breaks {
+    expect parse(text.replace("\n", "\n# a remark{end}")) == expected
+  }
+
+  for space in spaces {
+    expect parse(text.replace("\n", "\n# a{space}remark\n")) == expected
+  }
 }
 
 test "comments, blank lines and a Windows editor's marks are skipped" {

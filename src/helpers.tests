@@ -1,10 +1,23 @@
 // What the tests of several modules share.
 import time
+import unicode
 import ./calendar { Day, WeekNumber }
 
 pub fn date(text: Str) -> time.Date { time.Date.read(text) else panic("not a date") }
 pub fn day(text: Str) -> Day { date(text).day_number() }
 pub fn week(text: Str) -> WeekNumber { WeekNumber.read(text) else panic("not a week") }
+
+// These come from Unicode's tables, and not from the program. Any white space that doesn't move
+// along a line breaks it.
+const white_space = List
+  .filled_by(0x10000, code => u32(code))
+  .filter_map(code => Char.of(code))
+  .filter(c => c.is_space())
+
+fn stays_on_its_line(c: Char) -> Bool { c == '\t' or unicode.category(c) is :space_separator }
+
+pub const spaces = white_space.filter(c => stays_on_its_line(c))
+pub const line_breaks = white_space.filter(c => not stays_on_its_line(c))
 
 // A farm file with two crops that share a substrate. What a test adds begins at line 12.
 pub const recipes = """
