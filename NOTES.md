@@ -18,7 +18,8 @@ None.
    as much as today's, unless today's marked it at risk. No kind of plan is excepted.
 10. An order is marked at risk only if it really would get less, and the weights in its note are
     right.
-11. A row under `[orders]` is never skipped as a comment unless a space or tab follows its `#`.
+11. A row under `[orders]` is never skipped as a comment unless a space or tab follows its `#`. No
+    comment runs past a line break.
 12. Nothing is taken from an opened bag before it's opened, after its keeping time, or on or after
     its expiry date.
 13. Nothing is bought for a batch while a bag that it could use, opened or sealed, is left.
@@ -66,7 +67,8 @@ None.
   that's left, and the first day on which it can't be used. One that the plan opens never is.
 - Left over lists each bag of a supply with `keeps` that the day's batches drew on and didn't empty,
   in the order of `[supplies]`, even if it won't last the week.
-- A line of the file can end with LF, CR LF, CR or a Unicode line break (NEL, LS or PS).
+- A line of the file can end with LF, CR LF, CR, a vertical tab, a form feed or a Unicode line break
+  (NEL, LS or PS). Each counts toward the line numbers.
 - A crop's flushes have to be listed from the earliest.
 - Weights go from 1 g to 10,000 kg, times up to 3,650 days, and counts of bags or blocks up to a
   million. A plan whose totals would overflow 64 bits stops with an error, and prints no sheet.

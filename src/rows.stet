@@ -19,7 +19,7 @@ pub table Section | columns: Str                                         | min_c
 pub data Row { section: Section, line: Int, cells: List<Text> }
 
 // An editor may show any of these as the end of a line, so a comment mustn't run on past one.
-const other_line_ends: [Str; 5] = ["\r\n", "\r", "\u{85}", "\u{2028}", "\u{2029}"]
+const other_line_ends: [Str; 7] = ["\r\n", "\r", "\u{b}", "\u{c}", "\u{85}", "\u{2028}", "\u{2029}"]
 
 fn with_newlines(text: Str) -> Text {
   var plain = Text(text)
