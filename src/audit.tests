@@ -7,7 +7,7 @@ import ./farm { Batch, Crop, CropId, Farm, Supply }
 import ./farm_file
 import ./helpers { day }
 import ./plan
-import ./random_files { FarmFile, random_file, scarce_file, week_of }
+import ./random_files { FarmFile, random_file, scarce_file, week_of, with_long_holidays }
 import ./sheet
 
 fn print_plan(file: FarmFile, max_weeks: Int? = none) -> Text {
@@ -357,6 +357,38 @@ test "just the orders that next Monday's plan would send less are marked at risk
   expect notes.filter(note => note.starts_with("At risk")) == risk_notes(file, printout)
 }
 
+// Goes through the rows under Buy on all the sheets, for each spawn.
+fn long_wait_notes(farm: Farm, printout: Printout) -> List<Text> {
+  var notes = List<Text>()
+  for supply in farm.supplies.filter(each => each.kind is :spawn) {
+    var longest = 28, note: Text? = none
+    for cells in printout.weeks.flat_map(page => page.under("Buy")) {
+      if cells[1] != "{supply.name} ({kg(supply.bag)})" { continue }
+      days = day(cells[3].last_bytes(10)) - day(cells[3].cut(',').0.last_bytes(10))
+      if days > longest {
+        longest = days
+        note = "Long wait: {supply.name} {cells[3]} ({days} days). Check that it will last."
+      }
+    }
+
+    if note is some(line) { notes.push(line) }
+  }
+
+  notes
+}
+
+test "just the spawn that's bought to wait more than 28 days is noted, after the orders at risk" (
+  seed: Int,
+) {
+  file = with_long_holidays(any_file(seed), seed)
+  printout = read_plan(file)
+  notes = printout.summary.under("Notes").map(cells => cells[0])
+  expect notes
+    == notes.filter(note => note.starts_with("At risk"))
+      + long_wait_notes(file.farm, printout)
+      + notes.filter(note => not note.starts_with("At risk") and not note.starts_with("Long wait"))
+}
+
 fn other_notes(file: FarmFile, shelf: [Pile], until: Day) -> List<Text> {
   var notes = List<Text>()
   past = file.farm.bookings.filter(each => each.first < week_of(file.today))
@@ -411,7 +443,9 @@ test "a grower who buys what the sheets say has just the bags that they tell her
 
   expect shelf.all(pile => pile.amount == 0 or pile.bought is none)
   expect printout.summary.under("Notes").map(cells => cells[0])
-    == risk_notes(file, printout) + other_notes(file, shelf, last_day(file, printout))
+    == risk_notes(file, printout)
+      + long_wait_notes(farm, printout)
+      + other_notes(file, shelf, last_day(file, printout))
 }
 
 // plan.tests judges the reasons themselves, against a slow model.

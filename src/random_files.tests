@@ -200,3 +200,23 @@ pub fn scarce_file(seed: Int) -> FarmFile {
   text.add("[orders]\n{orders.join("")}")
   maybe_closing(FarmFile { text, farm: farm_file.parse(text), today }, edit rng)
 }
+
+// Adds months of later orders, in which each supplier closes twice for about a month. So bags wait
+// about 28 days for their batches, and two often wait as long as each other.
+pub fn with_long_holidays(take file: FarmFile, seed: Int) -> FarmFile {
+  var rng = random.new(seed)
+  weeks = "{week_of(file.today + 7 * 14)} to {week_of(file.today + 7 * 30)}"
+  file.text.add("[orders]\n")
+  for crop in file.farm.crops { file.text.add("Bo | {crop.name} | 1 kg | {weeks}\n") }
+  file.text.add("[closed]\n")
+  for supplier in Set.of(file.farm.supplies.map(supply => supply.supplier)) {
+    for first in [file.today + 7 * 10, file.today + 7 * 18] {
+      last = first + 7 * (2 + rng.below(3))
+      file.text.add("{supplier} | {week_of(first)} to {week_of(last)}\n")
+      for monday in first..=last by 7 { file.closed.push((supplier, monday)) }
+    }
+  }
+
+  file.farm = farm_file.parse(file.text)
+  file
+}
