@@ -25,6 +25,7 @@ None.
 13. Nothing is bought for a batch while a bag that it could use, opened or sealed, is left.
 14. No sheet has me buy from a supplier in a week when it's closed.
 15. A purchase is moved no further than it has to be.
+16. Spawn gets a "Long wait" note exactly when the plan buys some that waits more than 28 days.
 
 ## Other rules
 - Spawn can't be used on its expiry date.
@@ -49,6 +50,8 @@ None.
   deliveries are the same, unless today's batches have such an early start or the plan dropped
   blocks. Then, on rare occasions, an order gets less, and today's plan marks it at risk.
 - The orders at risk come ahead of the other notes, by week and then in the file's order.
+- A bought bag's wait ends on the day of the batch that it's bought for, even if a later batch uses
+  its rest. A wait of 1,000 days or more is printed with a comma, like the sheets' other counts.
 - Purchases are ordered on Mondays, as late as they can be. Bags that arrive on a Monday can be used
   that day. A bag that the plan buys has no expiry date, so only `keeps` limits the use of its rest.
 - A purchase can't move back past the first sheet (rule 2). If its supplier is closed on every Monday

@@ -8,6 +8,7 @@ import ./harvests { Delivery, Harvest }
 import ./plan { Plan, Shortage, out_of_reach }
 import ./risk { Risk }
 import ./stock { Source }
+import ./waits
 import ./weights { kg }
 
 // The rows of a table, each with its cells.
@@ -86,6 +87,7 @@ fn summary(farm: Farm, demand: Demand, plan: Plan) -> Text {
   }
 
   notes = risk.find(farm, demand.today, plan).map(each => risk_note(farm, demand, each))
+    + plan.allotments.filter_map(each => long_wait_note(farm.supplies[each.supply], each.sources))
     + past_order_notes(demand)
     + expiry_notes(farm, plan, last_day(demand, plan))
   verdict + section("Notes", notes.map(note => [note]))
@@ -113,6 +115,12 @@ fn risk_note(farm: Farm, demand: Demand, at_risk: Risk) -> Text {
   "At risk: {week_due(demand, order)}, {order.restaurant}, {farm.crops[order.crop].name}. "
     + "A new plan next Monday would send {kg(at_risk.next_covered)}, "
     + "not {kg(at_risk.promise.covered)}."
+}
+
+fn long_wait_note(supply: Supply, sources: [Source]) -> Text? {
+  wait = try waits.find_long(supply, sources)
+  "Long wait: {supply.name} arrives {date(wait.arrives)}, for {date(wait.needed)} "
+    + "({wait.days().with_noun("day")}). Check that it will last."
 }
 
 fn past_order_notes(demand: Demand) -> List<Text> {
