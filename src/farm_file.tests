@@ -99,6 +99,55 @@ test "closed weeks go to each of the supplier's supplies, whatever the capitals"
     == [closed, closed, Closures.of([])]
 }
 
+// Types the name again, with any capitals, apostrophes and spaces.
+fn respell(name: Str, edit rng: random.Rng) -> Text {
+  var typed = ""
+  for c in name.chars {
+    match c {
+      '\'' => typed.add(["'", "‘", "’"][rng.below(3)])
+      ' ' => for _ in 0..=rng.below(3) { typed.push_char(spaces[rng.below(spaces.size)]) }
+      else => typed.add(if rng.below(2) == 0 { unicode.upper("{c}") } else { unicode.lower("{c}") })
+    }
+  }
+
+  typed
+}
+
+// No two of these are the same supplier.
+const similar_suppliers: [Str; 10] = [
+  "Miller's Feed",
+  "Millers Feed",
+  "Miller''s Feed",
+  "Miller`s Feed",
+  "Miller'sFeed",
+  "Miller 's Feed",
+  "Miller's Feed # call first",
+  "Miller's Féed",
+  "Miller's-Feed",
+  "'t Große O'Hara's Feed",
+]
+
+test "a closed week goes to just its supplier's supplies, however each row spells it" (seed: Int) {
+  var rng = random.new(seed), text = "", expected = List<(Text, Closures)>()
+  for index, name in similar_suppliers {
+    monday = day("2027-01-04") + 7 * index
+    text.add("[closed]\n{respell(name, edit rng)} | 2027-W{index + 1}\n[supplies]\n")
+    for supply in ["straw", "sawdust"] {
+      typed = respell(name, edit rng)
+      text.add("{supply} {index} | substrate | 1 kg | 1 day | {typed}\n")
+      expected.push((typed, Closures.of([Span { first: monday, last: monday }])))
+    }
+  }
+
+  expect parse(text).supplies.map(each => (each.supplier, each.closed)) == expected
+}
+
+test "only a supplier's name is the same with other apostrophes or spaces" {
+  name = each("lion’s mane", "lion's  mane")
+  expect mistake_in("{recipes.replace("sawdust", "lion's mane")}[stock]\n{name} | 1 bag")
+    == "13: \"{name}\" isn't listed under [supplies]"
+}
+
 expect parse(recipes + "[closed]") == parse(recipes)
 
 test "a line of [closed] that begins with # is a comment, unless that's how a supplier is named" {
