@@ -23,7 +23,8 @@ None.
 12. Nothing is taken from an opened bag before it's opened, after its keeping time, or on or after
     its expiry date.
 13. Nothing is bought for a batch while a bag that it could use, opened or sealed, is left.
-14. No sheet has me buy from a supplier in a week when it's closed.
+14. No sheet has me buy from a supplier in a week when it's closed, however its capitals,
+    apostrophes and spaces are typed.
 15. A purchase is moved no further than it has to be.
 16. Spawn gets a "Long wait" note exactly when the plan buys some that waits more than 28 days.
 
@@ -59,6 +60,8 @@ None.
   of that supply in time.
 - Bags that are bought ahead are for their own batch, so no other batch of that plan could use them
   (rule 13). Once they're in `[stock]`, a later plan shares them like any other bags.
+- An accented letter in a name is the same whether it's typed as one character or two. Capitals pair
+  up as in Unicode's default rules, so Turkish `ı` doesn't match `I`, nor `İ` match `i`.
 - A closed week may be in any year up to 9999, and doesn't count toward how far the plan runs.
 - Substrate may have an expiry date too, and it's treated like spawn's.
 - A growing batch or an opened bag may be dated up to the first sheet's Sunday. A later one is

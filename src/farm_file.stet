@@ -30,6 +30,12 @@ pub fn parse(text: Str) -> Farm {
 
 fn is_same_name(a: Str, b: Str) -> Bool { unicode.name_key(a) == unicode.name_key(b) }
 
+// Any other name that's spelled two ways is refused as unlisted. But each row of [supplies] may
+// name a new supplier, so a second spelling would quietly stay open when the first is closed.
+fn supplier_key(name: Str) -> Text {
+  unicode.name_key(unicode.words(name).join(" ").replace("‘", "'").replace("’", "'"))
+}
+
 fn find_supply(farm: Farm, row: Row, name: Str) -> SupplyId {
   index = farm.supplies.find_where(supply => is_same_name(supply.name, name))
     else fail row.mistake("\"{name}\" isn't listed under [supplies]")
@@ -170,11 +176,11 @@ fn add_booking(edit farm: Farm, row: Row) {
 }
 
 fn add_closures(edit farm: Farm, closed_rows: [Row]) {
-  var by_supplier = Map.of(farm.supplies, each => (unicode.name_key(each.supplier), List<Span>()))
+  var by_supplier = Map.of(farm.supplies, each => (supplier_key(each.supplier), List<Span>()))
   var years = Map<Year, Calendar>()
   for row in closed_rows {
     name = row.cells[0]
-    edit spans = by_supplier.get(unicode.name_key(name)) else {
+    edit spans = by_supplier.get(supplier_key(name)) else {
       if name.starts_with("#") { continue }  // It's a comment.
       fail row.mistake("\"{name}\" isn't the supplier of anything under [supplies]")
     }
@@ -187,7 +193,7 @@ fn add_closures(edit farm: Farm, closed_rows: [Row]) {
   }
 
   for edit supply in farm.supplies {
-    supply.closed = Closures.of(by_supplier[unicode.name_key(supply.supplier)])
+    supply.closed = Closures.of(by_supplier[supplier_key(supply.supplier)])
   }
 }
 
