@@ -1093,3 +1093,10 @@ test "a closed supplier is closed under each spelling, and printed as it's typed
     """
   expect_result(farm, "--from 2026-W51 --weeks 4", CommandResult { stdout })
 }
+
+test "a missing | before keeps gives no plan" with scenarios {
+  farm = oyster_farm.replace("Mill", each("Lab keeps 60 days", "keeps 60 days"))
+    + "Anna | oyster | 4 kg | 2027-W05\n[closed]\nLab | 2027-W01\n"
+  stderr = "mushplan: line 3: write the supplier, then | before keeps\n"
+  expect_result(farm, "--from 2026-W51", CommandResult { exit_code: 1, stderr })
+}
