@@ -142,6 +142,29 @@ test "a closed week goes to just its supplier's supplies, however each row spell
   expect parse(text).supplies.map(each => (each.supplier, each.closed)) == expected
 }
 
+test "a supplier's name is refused if it has the word keeps, white space and a digit" (seed: Int) {
+  (name, is_refused) = each(
+    ("keeps 60 days", true),
+    ("Lab keeps 0", true),
+    ("Lab,keeps 7days", true),
+    ("Lab (keeps 60 days)", true),
+    ("Finders Keeps Lab keeps 1 day", true),
+    ("Lab keeps ６０ days", true),
+    ("Finders Keeps", false),
+    ("Finders Keeps Lab 2", false),
+    ("Finders Keeps #2", false),
+    ("Barkeeps 2", false),
+    ("Cafékeeps 2", false),
+    ("4keeps 2", false),
+    ("Keepsake 2", false),
+    ("Keeps4U", false),
+  )
+  var rng = random.new(seed)
+  expect mistake_in(
+    recipes.replace("The Mill", respell(name, edit rng) + each("", " | keeps 1 day"))
+  ) == if is_refused { "4: write the supplier, then | before keeps" } else { "none" }
+}
+
 test "only a supplier's name is the same with other apostrophes or spaces" {
   name = each("lion’s mane", "lion's  mane")
   expect mistake_in("{recipes.replace("sawdust", "lion's mane")}[stock]\n{name} | 1 bag")
@@ -177,6 +200,19 @@ test "a mistake in closed weeks is reported with its line" {
 test "a random farm reads back from its file" (seed: Int) {
   file = random_file(seed)
   expect parse(file.text) == file.farm
+}
+
+test "a row that has lost any one | is refused, in every section" (seed: Int) {
+  var rng = random.new(seed)
+  lines = random_file(seed).text.lines().map(line => Text(line))
+  for at, line in lines {
+    if line.starts_with("#") or not line.has('|') { continue }
+    var cells = line.split_text(" | ").map(cell => Text(cell)), damaged = copy lines
+    lost = rng.below(cells.size - 1)
+    cells[lost] += " {cells.remove(lost + 1)}"
+    damaged[at] = cells.join(" | ")
+    expect mistake_in(damaged.join("\n")).starts_with("{at + 1}: ")
+  }
 }
 
 test "a random farm reads back with the same line numbers, however each line ends" (seed: Int) {
