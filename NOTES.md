@@ -62,6 +62,8 @@ None.
   (rule 13). Once they're in `[stock]`, a later plan shares them like any other bags.
 - An accented letter in a name is the same whether it's typed as one character or two. Capitals pair
   up as in Unicode's default rules, so Turkish `ı` doesn't match `I`, nor `İ` match `i`.
+- In a supplier's name, `keeps` is a word unless a letter or a digit comes straight before it. So
+  `Lab (keeps 60 days)` is refused, and `Barkeeps 2` isn't. The digit after it may be in any script.
 - A closed week may be in any year up to 9999, and doesn't count toward how far the plan runs.
 - Substrate may have an expiry date too, and it's treated like spawn's.
 - A growing batch or an opened bag may be dated up to the first sheet's Sunday. A later one is

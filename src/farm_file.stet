@@ -59,9 +59,26 @@ fn add_supply(edit farm: Farm, row: Row) {
     kind: Kind.from_name(row.cells[1]) else fail row.expected("spawn or substrate", row.cells[1]),
     bag: row.weight(row.cells[2]),
     lead_days: row.days(row.cells[3]),
-    supplier: row.cells[4],
+    supplier: parse_supplier(row, row.cells[4]),
     keeps_days: if row.cells.get(5) is some(cell) { parse_keeps(row, cell) } else { none },
   })
+}
+
+fn parse_supplier(row: Row, name: Str) -> Text {
+  if has_keeping_time(name) { fail row.mistake("write the supplier, then | before keeps") }
+  name
+}
+
+// It has the word "keeps", then white space and a digit. Punctuation may come just before the word.
+fn has_keeping_time(name: Str) -> Bool {
+  parts = unicode.words(name)
+  for at in 1..parts.size {
+    (_, word) =
+      unicode.split_suffix_where(parts[at - 1], c => unicode.is_letter(c) or unicode.is_digit(c))
+    if is_same_name(word, "keeps") and unicode.is_digit(parts[at].char_list()[0]) { return true }
+  }
+
+  false
 }
 
 fn parse_keeps(row: Row, cell: Str) -> Days {
