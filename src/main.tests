@@ -1100,3 +1100,52 @@ test "a missing | before keeps gives no plan" with scenarios {
   stderr = "mushplan: line 3: write the supplier, then | before keeps\n"
   expect_result(farm, "--from 2026-W51", CommandResult { exit_code: 1, stderr })
 }
+
+test "a mistyped row of [closed] that begins with # gives no plan" with scenarios {
+  bad_name = "line 3: a supplier's name can't begin with #"
+  bad_row = "line 11: put a space after # for a comment, or begin the name without #"
+  (supplier, row, message) = each(
+    ("#1 Feed", "#1 Feed 2027-W01", bad_name),
+    ("No. 1 Feed", "#1 Feed | 2027-W01 |", bad_row),
+    ("#1 Feed", "#1 Feed | 2027-W01 |", bad_row),
+    ("#1 Feed", "#1 Feeds | 2027-W01", bad_row),
+  )
+  farm =
+    oyster_farm.replace("Mill", supplier) + "Anna | oyster | 4 kg | 2027-W05\n[closed]\n{row}\n"
+  refusal = CommandResult { exit_code: 1, stderr: "mushplan: {message}\n" }
+  expect_result(farm, "--from 2026-W51", refusal)
+}
+
+test "[closed] may have comments, and a supplier's name may have Keeps or a later #"
+    with scenarios {
+  farm = oyster_farm.replace("Lab", "Finders Keeps Lab").replace("Mill", "Feed #1 | keeps 60 days")
+  rows = """
+    Anna | oyster | 4 kg | 2027-W05
+    [closed]
+    # Finders Keeps Lab | 2026-W53
+    #ask about Easter
+    Feed #1 | 2027-W01
+
+    """
+  stdout = """
+    Buying plan from 2026-W51, Monday 2026-12-14
+
+    Every order is covered (1 order).
+
+    === 2026-W51, Monday 2026-12-14 ===
+    Nothing to do.
+
+    === 2026-W52, Monday 2026-12-21 ===
+    Nothing to do.
+
+    === 2026-W53, Monday 2026-12-28 ===
+    Buy
+      1 bag  spawn (1 kg)   from Finders Keeps Lab  arrives 2027-01-07, for 2027-01-11
+      1 bag  straw (10 kg)  from Feed #1            arrives 2026-12-30, for 2027-01-11
+
+    === 2027-W01, Monday 2027-01-04 ===
+    Nothing to do.
+
+    """
+  expect_result(farm + rows, "--from 2026-W51 --weeks 4", CommandResult { stdout })
+}
