@@ -274,11 +274,46 @@ test "a row of [orders] is booked or refused, unless a space or a tab follows it
   }
 }
 
+test "a line of [closed] with a | counts or is refused, unless a space or a tab follows its #" {
+  rest = each("The Mill | 2027-W01", "The Mill | 2027-W01 |", "Mill | 2027-W01", "|")
+  for start in line_starts() {
+    text = "{recipes}[closed]\n{start}{rest}"
+    line = Text(unicode.trim("{start}{rest}"))
+    if line.starts_with("# ") or line.starts_with("#\t") {
+      expect parse(text) == parse(recipes)
+    } else if line.starts_with("#") {
+      expect mistake_in(text)
+        == "13: put a space after # for a comment, or begin the name without #"
+    } else if line == "The Mill | 2027-W01" {
+      expect parse(text).supplies[2].closed.spans.size == 1
+    } else {
+      expect mistake_in(text).starts_with("13: ")
+    }
+  }
+}
+
+test "a supplier's name is refused, or else no slip makes a comment of its closed row" {
+  for start in line_starts() {
+    name = Text(unicode.trim("{start}Feed"))
+    farm = recipes.replace("The Mill", "{start}Feed")
+    if name.starts_with("#") {
+      expect mistake_in(farm) == "4: a supplier's name can't begin with #"
+      continue
+    }
+
+    expect parse("{farm}[closed]\n{name} | 2027-W01").supplies[2].closed.spans.size == 1
+    for slip in [" 2027-W01", " | 2027-W01 |", "s | 2027-W01"] {
+      expect mistake_in("{farm}[closed]\n{name}{slip}").starts_with("13: ")
+    }
+  }
+}
+
 test "any other line that begins with # is a comment, wherever it is" {
   heading = each("[supplies]", "[crops]", "[flushes]", "[stock]", "[growing]")
   for start in ["#", "#1", " ##", "#\u{a0}"] {
     row = "{start}Wok | oyster | 4 kg | 2027-W06\n"
-    expect parse("{row}{recipes}[orders]\n{start}\n{start}ask Bo\n{heading}\n{row}")
+    remarks = "{start}\n{start}ask Bo\n"
+    expect parse("{row}{recipes}[orders]\n{remarks}[closed]\n{remarks}{heading}\n{row}")
       == parse(recipes)
   }
 }
