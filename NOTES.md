@@ -18,8 +18,8 @@ None.
    as much as today's, unless today's marked it at risk. No kind of plan is excepted.
 10. An order is marked at risk only if it really would get less, and the weights in its note are
     right.
-11. A row under `[orders]` is never skipped as a comment unless a space or tab follows its `#`. No
-    comment runs past a line break.
+11. Under `[orders]` and `[closed]`, a line with a `|` is a comment only if it begins with `#` and a
+    space or tab. No comment runs past a line break.
 12. Nothing is taken from an opened bag before it's opened, after its keeping time, or on or after
     its expiry date.
 13. Nothing is bought for a batch while a bag that it could use, opened or sealed, is left.

@@ -65,6 +65,8 @@ fn add_supply(edit farm: Farm, row: Row) {
 }
 
 fn parse_supplier(row: Row, name: Str) -> Text {
+  // Its row under [closed] would look like a comment.
+  if name.starts_with("#") { fail row.mistake("a supplier's name can't begin with #") }
   if has_keeping_time(name) { fail row.mistake("write the supplier, then | before keeps") }
   name
 }
@@ -197,11 +199,8 @@ fn add_closures(edit farm: Farm, closed_rows: [Row]) {
   var years = Map<Year, Calendar>()
   for row in closed_rows {
     name = row.cells[0]
-    edit spans = by_supplier.get(supplier_key(name)) else {
-      if name.starts_with("#") { continue }  // It's a comment.
-      fail row.mistake("\"{name}\" isn't the supplier of anything under [supplies]")
-    }
-
+    edit spans = by_supplier.get(supplier_key(name))
+      else fail row.mistake("\"{name}\" isn't the supplier of anything under [supplies]")
     (from, to) = row.weeks(row.cells[1])
     first = find_monday(edit years, row, from)
     last = find_monday(edit years, row, to)

@@ -173,14 +173,6 @@ test "only a supplier's name is the same with other apostrophes or spaces" {
 
 expect parse(recipes + "[closed]") == parse(recipes)
 
-test "a line of [closed] that begins with # is a comment, unless that's how a supplier is named" {
-  farm = recipes.replace("The Mill", "#1 Feed") + "[closed]\n"
-  comment = each("#Spore Co | 2027-W01", "# #1 Feed | 2027-W01", "# supplier | weeks", "#1 Feed")
-  expect parse(farm + comment) == parse(farm)
-  expect parse(farm + "#1 feed | 2027-W01").supplies[2].closed.spans
-    == [Span { first: day("2027-01-04"), last: day("2027-01-04") }]
-}
-
 test "a mistake in closed weeks is reported with its line" {
   (row, message) = each(
     ("Mill | 2027-W01", `"Mill" isn't the supplier of anything under [supplies]`),

@@ -32,16 +32,11 @@ pub fn split(text: Str) -> List<Row> {
   for index, untrimmed in with_newlines(text).trim_prefix("\u{feff}").lines() {
     line = index + 1
     content = unicode.trim(untrimmed)
-    if current == :orders and could_be_row_or_comment(content) {
+    if (current == :orders or current == :closed) and could_be_row_or_comment(content) {
       fail Mistake {
         line,
         message: "put a space after # for a comment, or begin the name without #",
       }
-    }
-
-    // Under [closed], only the suppliers' names can tell a row that begins with # from a comment.
-    if current == :closed and content.starts_with("#") and fits(:closed, cells_of(content)) {
-      rows.push(Row { section: :closed, line, cells: cells_of(content) })
     }
 
     if content.is_empty() or content.starts_with("#") { continue }
@@ -51,8 +46,8 @@ pub fn split(text: Str) -> List<Row> {
     }
 
     section = current else fail Mistake { line, message: "expected a heading, such as [supplies]" }
-    cells = cells_of(content)
-    if not fits(section, cells) {
+    cells = content.split('|').map(cell => Text(unicode.trim(cell)))
+    if not section.min_cells <= cells.size <= section.max_cells or cells.has("") {
       fail Mistake { line, message: "a row of [{section.name}] has: {section.columns}" }
     }
 
@@ -60,12 +55,6 @@ pub fn split(text: Str) -> List<Row> {
   }
 
   rows
-}
-
-fn cells_of(content: Str) -> List<Text> { content.split('|').map(cell => Text(unicode.trim(cell))) }
-
-fn fits(section: Section, cells: [Text]) -> Bool {
-  section.min_cells <= cells.size <= section.max_cells and not cells.has("")
 }
 
 // "#1 Wok | oyster | ..." may be an order for "#1 Wok", or one for "1 Wok" that's commented out.
