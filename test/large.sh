@@ -84,6 +84,10 @@ awk 'BEGIN {
 test "$(grep -c ' from Lab ' out)" = "$(grep -c '  covered$' out)"
 awk '/^===/ { week = $2 } / from Lab / && week !~ /W(01|02|53)/ { exit 1 }' out
 
+# Every year's last batch waits 50 weeks for its spawn, and only the first of them is noted.
+test "$(grep 'Long wait' out)" = \
+  '  Long wait: spawn arrives 2027-01-11, for 2027-12-27 (350 days). Check that it will last.'
+
 cat > farm <<'END'
 [supplies]
 spawn | spawn     | 1 g | 3650 days | Lab
