@@ -42,9 +42,13 @@ a line of the file, 2 for a wrong option, a file that can't be read or output th
 Start from [sample-farm.txt](sample-farm.txt). Sections can come in any order, capitals in names
 don't matter, and a line that begins with `#` is a comment. Weeks are ISO 8601 weeks.
 
-**A restaurant's name can't begin with `#`,** though it may have one later, as in `Wok #1`. Under
-`[orders]`, a line that begins with `#` and has a `|` is refused as a mistake, unless a space or a
-tab comes straight after the `#`. So to comment out an order, put `#` and a space before it.
+**A restaurant's or a supplier's name can't begin with `#`,** though it may have one later, as in
+`Wok #1`. Under `[orders]` and `[closed]`, a line that begins with `#` and has a `|` is refused as a
+mistake, unless a space or a tab comes straight after the `#`. So to comment out such a row, put `#`
+and a space before it.
+
+**A supplier's name can't have the word `keeps`, then white space and a digit,** in any capitals.
+`Lab keeps 60 days` is refused, since it has lost a `|`. `Finders Keeps Lab` is fine.
 
     [supplies]
     # name       | kind      | bag    | lead time | supplier         | how long an opened bag keeps
@@ -109,8 +113,21 @@ Plan before the holiday: if that Monday is before the first sheet, the batch has
 its orders may be short.
 
 A row of `[closed]` covers every supply from its supplier, which a row of `[supplies]` has to name.
-Rows may overlap, come in any order and be in the past. If a supplier's name begins with `#`, its
-rows still count, and aren't comments.
+Rows may overlap, come in any order and be in the past.
+
+**In suppliers' names, `'`, `‘` and `’` are alike,** and any run of white space is one space. The
+sheets print each name as its supply's row has it. Any other difference but capitals makes another
+supplier, so closing `Mill` leaves `Mill # call first` open.
+
+**Spawn that's bought to arrive more than 28 days before its batch's day gets a note,** since the
+file can't say how long it lasts. The plan still counts on it.
+
+    Long wait: spawn arrives 2026-12-24, for 2027-09-13 (263 days). Check that it will last.
+
+A supply gets one line, for its longest wait, or the earliest of those that tie. The lines are in
+the order of `[supplies]`, after the orders at risk and before the other notes, whatever `--weeks`
+says. A wait of 28 days or less gets none. Nor does substrate, or a bag in `[stock]`, so the note
+goes once you've listed the bags there with their expiry date.
 
 **After you follow a Monday's sheet,** update the file. The program never changes it.
 1. Take the sealed bags that you opened out of `[stock]`, and delete the row of each opened bag that
@@ -147,7 +164,7 @@ the sheets. They cover every run that gets that far. Reading and printing are on
 
 **The plan and its proofs suppose that what you buy arrives on time and never expires.** Only the
 bags in `[stock]` have expiry dates. So if a sheet buys spawn ahead of a holiday, check for yourself
-that it will last until its batch's day.
+that it will last until its batch's day. Only a wait of more than 28 days is noted.
 
 **Proved of the orders** (src/demand.stet):
 - From the first week on, each week has just the orders that the rows of `[orders]` book for it, in
@@ -187,6 +204,10 @@ week and adds none, however they overlap. Matching a row to its supplies and dat
   batches are growing, and just what they took is gone. Their leftovers are in stock with their
   dates, and so is what's bought today for later batches, from the day that it arrives.
 
+**Proved of the long waits** (src/waits.stet): a supply is found to have one exactly when it's spawn,
+and some that the plan buys arrives more than 28 days before its batch's day. The wait that's found
+is its longest, and the earliest of any that tie. Printing the notes, in turn, is only tested.
+
 **Proved of two sums that the sheets use** (src/stock.stet): the bags to buy add up to the batches'
 purchases, and a row's unused bags or weight are what no batch takes.
 
@@ -198,8 +219,9 @@ never happens.
 
 **Only tested:**
 - Reading the file, that a valid one is accepted, and choosing the coming Monday. Random farms are
-  written out and read back, and mistakes are tried by examples. That no order is taken for a
-  comment is tried on hundreds of ways to begin its row.
+  written out and read back, and mistakes are tried by examples. That no order or closed week is
+  taken for a comment is tried on hundreds of ways to begin its row, and after every kind of line
+  break. Suppliers' names are matched under random spellings, and rows are tried with a `|` left out.
 - All that's printed, and which bags are listed as left over. src/audit.tests reads the sheets of
   random farms and follows them as the grower would: it buys, opens bags, picks and delivers, and
   compares that with her file.
