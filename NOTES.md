@@ -1,7 +1,9 @@
 # Notes
 
 ## Open questions
-None.
+1. Should Turkish capitals match in a supplier's name? Capitals pair up as in Unicode's default
+   rules, where `I` goes with `i`. So `Işık` and `IŞIK` are two suppliers, and closing one leaves the
+   other open, despite rule 14. Matching them would also make `Kır` and `Kir` one supplier.
 
 ## Rules that must always hold
 1. Every order is either covered by mushrooms picked in its week, or plainly marked short. No
@@ -60,8 +62,7 @@ None.
   of that supply in time.
 - Bags that are bought ahead are for their own batch, so no other batch of that plan could use them
   (rule 13). Once they're in `[stock]`, a later plan shares them like any other bags.
-- An accented letter in a name is the same whether it's typed as one character or two. Capitals pair
-  up as in Unicode's default rules, so Turkish `ı` doesn't match `I`, nor `İ` match `i`.
+- An accented letter in a name is the same whether it's typed as one character or two.
 - In a supplier's name, `keeps` is a word unless a letter or a digit comes straight before it. So
   `Lab (keeps 60 days)` is refused, and `Barkeeps 2` isn't. The digit after it may be in any script.
 - A closed week may be in any year up to 9999, and doesn't count toward how far the plan runs.

@@ -221,7 +221,7 @@ never happens.
 - Reading the file, that a valid one is accepted, and choosing the coming Monday. Random farms are
   written out and read back, and mistakes are tried by examples. That no order or closed week is
   taken for a comment is tried on hundreds of ways to begin its row, and after every kind of line
-  break. Suppliers' names are matched under random spellings, and rows are tried with a `|` left out.
+  break. Suppliers' names are tried under random spellings, and rows with a `|` left out.
 - All that's printed, and which bags are listed as left over. src/audit.tests reads the sheets of
   random farms and follows them as the grower would: it buys, opens bags, picks and delivers, and
   compares that with her file.
