@@ -117,7 +117,8 @@ Rows may overlap, come in any order and be in the past.
 
 **In suppliers' names, `'`, `‘` and `’` are alike,** and any run of white space is one space. The
 sheets print each name as its supply's row has it. Any other difference but capitals makes another
-supplier, so closing `Mill` leaves `Mill # call first` open.
+supplier, so closing `Mill` leaves `Mill # call first` open. Capitals pair up by Unicode's default
+rules, so the Turkish `Işık` and `IŞIK` are two suppliers.
 
 **Spawn that's bought to arrive more than 28 days before its batch's day gets a note,** since the
 file can't say how long it lasts. The plan still counts on it.
