@@ -1,0 +1,65 @@
+// The note on spawn that's bought long before its batch.
+import server/scenarios
+import ./command { expect_first_sheet }
+import ./farms { oyster_farm }
+
+test "spawn that's bought months ahead is noted once, with its longest wait" with scenarios {
+  farm = oyster_farm + """
+    Anna | oyster | 4 kg | 2027-W38 to 2027-W40
+    Bob | oyster | 1 kg | 2026-W50
+    [closed]
+    Lab | 2026-W52 to 2027-W36
+
+    """
+  stdout = """
+    Buying plan from 2026-W51, Monday 2026-12-14
+
+    Every order is covered (3 orders).
+    Notes
+      Long wait: spawn arrives 2026-12-24, for 2027-09-13 (263 days). Check that it will last.
+      Orders for weeks before 2026-12-14 are left out (line 10).
+
+    === 2026-W51, Monday 2026-12-14 ===
+    Buy
+      1 bag  spawn (1 kg)  from Lab  arrives 2026-12-24, for 2027-08-30
+      1 bag  spawn (1 kg)  from Lab  arrives 2026-12-24, for 2027-09-06
+      1 bag  spawn (1 kg)  from Lab  arrives 2026-12-24, for 2027-09-13
+
+    """
+  expect_first_sheet(farm, "2026-W51", stdout)
+}
+
+test "a wait of 29 days is noted, but not one of 28, or one for substrate" with scenarios {
+  farm = """
+    [supplies]
+    oyster spawn | spawn | 1 kg | 7 days | Lab
+    king spawn | spawn | 1 kg | 6 days | Lab
+    straw | substrate | 10 kg | 2 days | Mill
+    [crops]
+    oyster | oyster spawn | 250 g | straw | 1 kg
+    king | king spawn | 250 g | straw | 1 kg
+    [flushes]
+    oyster | 21 days | 1 kg
+    king | 21 days | 1 kg
+    [orders]
+    Anna | oyster | 4 kg | 2027-W06
+    Anna | king | 4 kg | 2027-W06
+    [closed]
+    Lab | 2026-W52 to 2027-W02
+    Mill | 2026-W51 to 2027-W02
+
+    """
+  stdout = """
+    Buying plan from 2026-W50, Monday 2026-12-07
+
+    Every order is covered (2 orders).
+    Notes
+      Long wait: king spawn arrives 2026-12-20, for 2027-01-18 (29 days). Check that it will last.
+
+    === 2026-W50, Monday 2026-12-07 ===
+    Buy
+      2 bags  straw (10 kg)  from Mill  arrives 2026-12-09, for 2027-01-18
+
+    """
+  expect_first_sheet(farm, "2026-W50", stdout)
+}
