@@ -1,14 +1,10 @@
 // Tests the options, the exit codes and damaged files. end_to_end/ has whole plans, by subject.
-import server/scenarios { CommandResult, run_command }
+import server/scenarios { run_command }
+import ./end_to_end/command { expect_mistake, refusal, with_farm }
 import ./helpers { date, recipes, week }
 import ./iso_weeks
 
-const sample: [u8] = embed "../sample-farm.txt"
-
-fn with_tool(scene: fn()) {
-  bad = recipes + "[orders]\nAnna | oyster | 1 kg | 2027-W53"
-  scenarios.run(main, autostart: false, files: [("farm", sample), ("bad", bad.bytes)], scene)
-}
+const sample: Str = embed "../sample-farm.txt"
 
 test "the plan starts on the coming Monday, which may be today" {
   expect week_of_coming_monday(date("2026-12-22")) == week("2026-W53")
@@ -18,7 +14,7 @@ test "the plan starts on the coming Monday, which may be today" {
 }
 
 test "a plan with short orders is still a plan" with scenarios {
-  with_tool(() => {
+  with_farm(sample, () => {
     result = run_command("farm --from 2026-W51 --weeks 3")
     expect result.exit_code == 0 and result.stdout.contains("SHORT: ")
     expect result.stdout.lines().filter(line => line.starts_with("===")) == [
@@ -30,38 +26,37 @@ test "a plan with short orders is still a plan" with scenarios {
 }
 
 test "each failure has its message and exit code" with scenarios {
-  no_week = "there's no 2027-W53, since 2027 has only 52 weeks\n"
-  with_tool(() => {
-    expect run_command("bad --from 2027-W01")
-      == CommandResult { exit_code: 1, stderr: "mushplan: line 13: {no_week}" }
-    expect run_command("farm --from 2027-W53")
-      == CommandResult { exit_code: 2, stderr: "mushplan: {no_week}" }
-    expect run_command("missing")
-      == CommandResult { exit_code: 2, stderr: "mushplan: \"missing\": no such file or folder\n" }
+  no_week = "there's no 2027-W53, since 2027 has only 52 weeks"
+  bad = recipes + "[orders]\nAnna | oyster | 1 kg | 2027-W53"
+  expect_mistake(bad, "--from 2027-W01", "line 13: {no_week}")
+  with_farm(sample, () => {
+    expect run_command("farm --from 2027-W53") == refusal(2, no_week)
+    expect run_command("missing") == refusal(2, `"missing": no such file or folder`)
     expect run_command("farm --weeks 0").exit_code == 2
     expect run_command("farm --from soon").stderr.contains("must be a week")
   })
 }
 
 test "wrong dates from Python give no plan at all" with scenarios {
-  with_tool(() => {
+  with_farm(sample, () => {
     iso_weeks.IsoWeeks.mondays.answer_next([date("2025-12-29"), date("2026-01-12")])
-    expect run_command("farm --from 2026-W51") == CommandResult {
-      exit_code: 3,
-      stderr: "mushplan: Python's dates are wrong, so there's no plan: "
-        + "2026-W02 doesn't begin seven days after the week before it\n",
-    }
+    expect run_command("farm --from 2026-W51") == refusal(
+      3,
+      "Python's dates are wrong, so there's no plan: "
+        + "2026-W02 doesn't begin seven days after the week before it",
+    )
   })
 }
 
-fn sample_with_opened_bags() -> List<u8> {
+fn sample_with_opened_bags() -> Text {
   opened = "[stock]\nchopped straw | 7 kg | opened 2026-12-07 | expires 2027-01-20\n"
   sample.replace("Feed\n", "Feed | keeps 60 days\n").replace("[stock]\n", opened)
 }
 
 // Changes one byte of the sample, or cuts it off there.
 test "a damaged file is planned or refused, and never crashes" (position: u16, byte: u8?) {
-  var bytes = if each(false, true) { sample_with_opened_bags() } else { copy sample }
+  whole = if each(false, true) { sample_with_opened_bags() } else { Text(sample) }
+  var bytes = copy whole.bytes
   bytes.extend(
     each("", "[closed]\nNorthwoods Spawn | 2026-W52 to 2027-W01\nMiller's Feed | 2026-W51\n")
   )

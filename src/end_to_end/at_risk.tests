@@ -1,17 +1,13 @@
 // The note on an order that next Monday's plan would send less.
-import server/scenarios { CommandResult }
-import ./command { expect_first_sheet, expect_result }
+import server/scenarios
+import ./command { expect_plan }
+import ./farms { oyster_farm }
 
-const expiring_spawn = """
-  [supplies]
-  spawn | spawn | 1 kg | 42 days | Shop
-  straw | substrate | 10 kg | 14 days | Mill
-  [crops]
-  oyster | spawn | 250 g | straw | 2.5 kg
-  [flushes]
-  oyster | 22 days | 1000 g
-  oyster | 29 days | 800 g
-  oyster | 43 days | 200 g
+const expiring_spawn = oyster_farm(
+  spawn: "1 kg | 42 days | Shop",
+  straw: "10 kg | 14 days | Mill",
+  flushes: ["22 days | 1000 g", "29 days | 800 g", "43 days | 200 g"],
+) + """
   [stock]
   spawn | 3 bags | expires 2027-01-25
   spawn | 1 bag | expires 2027-02-07
@@ -51,7 +47,7 @@ test "a covered order is marked at risk if it will be short next Monday" with sc
 
     """
   (from, sheet_text) = each(("2027-W02", today), ("2027-W03", next_monday))
-  expect_first_sheet(expiring_spawn, from, sheet_text)
+  expect_plan(expiring_spawn, "--from {from} --weeks 1", sheet_text)
 }
 
 test "every order at risk has its own line, even if some are alike" with scenarios {
@@ -74,20 +70,13 @@ test "every order at risk has its own line, even if some are alike" with scenari
     Nothing to do.
 
     """
-  expect_first_sheet(farm, "2027-W02", expected)
+  expect_plan(farm, "--from 2027-W02 --weeks 1", expected)
 }
 
 test "an order that's partly short can be at risk, and its note comes first" with scenarios {
-  farm = """
-    [supplies]
-    spawn | spawn | 1 kg | 35 days | Shop
-    straw | substrate | 10 kg | 0 days | Mill
-    [crops]
-    oyster | spawn | 250 g | straw | 2.5 kg
-    [flushes]
-    oyster | 14 days | 600 g
-    oyster | 28 days | 250 g
-    oyster | 42 days | 200 g
+  farm = oyster_farm(spawn: "1 kg | 35 days | Shop", straw: "10 kg | 0 days | Mill", flushes: [
+    "14 days | 600 g", "28 days | 250 g", "42 days | 200 g",
+  ]) + """
     [stock]
     spawn | 3 bags | expires 2027-02-01
     spawn | 4 bags | expires 2027-01-17
@@ -118,20 +107,13 @@ test "an order that's partly short can be at risk, and its note comes first" wit
         straw  40 kg      4 bags from stock (line 13)
 
     """
-  expect_first_sheet(farm, "2027-W02", expected)
+  expect_plan(farm, "--from 2027-W02 --weeks 1", expected)
 }
 
 test "a week's orders at risk are in the file's order, and one may get nothing" with scenarios {
-  farm = """
-    [supplies]
-    spawn | spawn | 1 kg | 35 days | Shop
-    straw | substrate | 10 kg | 7 days | Mill
-    [crops]
-    oyster | spawn | 250 g | straw | 2.5 kg
-    [flushes]
-    oyster | 14 days | 600 g
-    oyster | 28 days | 500 g
-    oyster | 42 days | 200 g
+  farm = oyster_farm(spawn: "1 kg | 35 days | Shop", straw: "10 kg | 7 days | Mill", flushes: [
+    "14 days | 600 g", "28 days | 500 g", "42 days | 200 g",
+  ]) + """
     [stock]
     spawn | 3 bags | expires 2027-02-18
     spawn | 1 bag | expires 2027-02-18
@@ -161,20 +143,13 @@ test "a week's orders at risk are in the file's order, and one may get nothing" 
         straw  30 kg      3 bags from stock (line 14)
 
     """
-  expect_first_sheet(farm, "2027-W02", expected)
+  expect_plan(farm, "--from 2027-W02 --weeks 1", expected)
 }
 
 test "an order that would get as much or more next Monday isn't at risk" with scenarios {
-  farm = """
-    [supplies]
-    spawn | spawn | 1 kg | 42 days | Shop
-    straw | substrate | 10 kg | 0 days | Mill
-    [crops]
-    oyster | spawn | 250 g | straw | 2.5 kg
-    [flushes]
-    oyster | 14 days | 500 g
-    oyster | 21 days | 250 g
-    oyster | 42 days | 200 g
+  farm = oyster_farm(spawn: "1 kg | 42 days | Shop", straw: "10 kg | 0 days | Mill", flushes: [
+    "14 days | 500 g", "21 days | 250 g", "42 days | 200 g",
+  ]) + """
     [stock]
     spawn | 2 bags | expires 2027-02-17
     spawn | 3 bags | expires 2027-01-21
@@ -200,20 +175,15 @@ test "an order that would get as much or more next Monday isn't at risk" with sc
         straw  12.5 kg   2 bags from stock (line 13)
 
     """
-  expect_first_sheet(farm, "2027-W02", expected)
+  expect_plan(farm, "--from 2027-W02 --weeks 1", expected)
 }
 
 test "next Monday's plan has what today's batches leave in their bags" with scenarios {
-  farm = """
-    [supplies]
-    spawn | spawn | 1 kg | 42 days | Shop | keeps 7 days
-    straw | substrate | 10 kg | 0 days | Mill | keeps 7 days
-    [crops]
-    oyster | spawn | 250 g | straw | 2.5 kg
-    [flushes]
-    oyster | 22 days | 600 g
-    oyster | 36 days | 400 g
-    oyster | 50 days | 200 g
+  farm = oyster_farm(
+    spawn: "1 kg | 42 days | Shop | keeps 7 days",
+    straw: "10 kg | 0 days | Mill | keeps 7 days",
+    flushes: ["22 days | 600 g", "36 days | 400 g", "50 days | 200 g"],
+  ) + """
     [stock]
     spawn | 2 bags | expires 2027-02-19
     spawn | 3 bags | expires 2027-01-20
@@ -249,5 +219,5 @@ test "next Monday's plan has what today's batches leave in their bags" with scen
         straw  27.5 kg    7.5 kg from the bag opened 2027-01-11, 1 bag from stock (line 13), 1 bag bought 2027-01-18
 
     """
-  expect_result(farm, "--from 2027-W02 --weeks 2", CommandResult { stdout })
+  expect_plan(farm, "--from 2027-W02 --weeks 2", stdout)
 }

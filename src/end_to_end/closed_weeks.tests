@@ -1,22 +1,17 @@
 // Purchases that move ahead of the weeks in which their supplier is closed.
-import server/scenarios { CommandResult }
-import ./command { expect_first_sheet, expect_result }
+import server/scenarios
+import ./command { expect_mistake, expect_plan }
+import ./farms { oyster_farm }
 
 // The rows of [closed] begin at line 12.
-const new_years_farm = """
-  [supplies]
-  spawn | spawn | 1 kg | 10 days | Northwoods Spawn
-  straw | substrate | 10 kg | 2 days | Mill
-  [crops]
-  oyster | spawn | 250 g | straw | 2.5 kg
-  [flushes]
-  oyster | 22 days | 1 kg
-  [orders]
-  Chez Anna | oyster | 4 kg | 2027-W03 to 2027-W06
-  Harbor Grill | oyster | 8 kg | 2027-W04
-  [closed]
+const new_years_farm =
+  oyster_farm(spawn: "1 kg | 10 days | Northwoods Spawn", flushes: ["22 days | 1 kg"]) + """
+    [orders]
+    Chez Anna | oyster | 4 kg | 2027-W03 to 2027-W06
+    Harbor Grill | oyster | 8 kg | 2027-W04
+    [closed]
 
-  """
+    """
 
 test "purchases move ahead of a holiday, with a row for each inoculation day" with scenarios {
   farm = new_years_farm + "Northwoods Spawn | 2026-W52 to 2026-W53"
@@ -56,7 +51,7 @@ test "purchases move ahead of a holiday, with a row for each inoculation day" wi
         straw  30 kg      3 bags bought 2026-12-28
 
     """
-  expect_result(farm, "--from 2026-W50 --weeks 5", CommandResult { stdout })
+  expect_plan(farm, "--from 2026-W50 --weeks 5", stdout)
 }
 
 test "a purchase moves back into week 53, and other suppliers' stay where they are" with scenarios {
@@ -102,7 +97,7 @@ test "a purchase moves back into week 53, and other suppliers' stay where they a
         straw  10 kg     1 bag bought 2026-12-28
 
     """
-  expect_result(farm, "--from 2026-W51 --weeks 5", CommandResult { stdout })
+  expect_plan(farm, "--from 2026-W51 --weeks 5", stdout)
 }
 
 test "once the holiday has begun, its batches have only the stock" with scenarios {
@@ -123,7 +118,7 @@ test "once the holiday has begun, its batches have only the stock" with scenario
       1 bag  straw (10 kg)  from Mill  arrives 2026-12-23, for 2026-12-28
 
     """
-  expect_first_sheet(farm, "2026-W52", stdout)
+  expect_plan(farm, "--from 2026-W52 --weeks 1", stdout)
 }
 
 test "a supplier's rows may overlap, and cover all of its supplies" with scenarios {
@@ -178,18 +173,15 @@ test "a supplier's rows may overlap, and cover all of its supplies" with scenari
         straw  10 kg     1 bag bought 2027-01-18
 
     """
-  expect_result(farm, "--from 2027-W02 --weeks 6", CommandResult { stdout })
+  expect_plan(farm, "--from 2027-W02 --weeks 6", stdout)
 }
 
 test "a bag that's bought ahead stays sealed until its batch's day" with scenarios {
-  farm = """
-    [supplies]
-    spawn | spawn | 1 kg | 0 days | Shop | keeps 7 days
-    straw | substrate | 10 kg | 0 days | Mill
-    [crops]
-    oyster | spawn | 250 g | straw | 2.5 kg
-    [flushes]
-    oyster | 28 days | 1 kg
+  farm = oyster_farm(
+    spawn: "1 kg | 0 days | Shop | keeps 7 days",
+    straw: "10 kg | 0 days | Mill",
+    flushes: ["28 days | 1 kg"],
+  ) + """
     [stock]
     spawn | 1 bag | expires 2027-03-01
     [orders]
@@ -230,19 +222,14 @@ test "a bag that's bought ahead stays sealed until its batch's day" with scenari
         straw  5 kg      1 bag bought 2027-02-01
 
     """
-  expect_result(farm, "--from 2027-W02 --weeks 4", CommandResult { stdout })
+  expect_plan(farm, "--from 2027-W02 --weeks 4", stdout)
 }
 
 test "a purchase may move to the first sheet, and closed weeks add no note or sheet"
     with scenarios {
-  farm = """
-    [supplies]
-    spawn | spawn | 1 kg | 7 days | Shop
-    straw | substrate | 10 kg | 0 days | Mill
-    [crops]
-    oyster | spawn | 250 g | straw | 2.5 kg
-    [flushes]
-    oyster | 14 days | 1 kg
+  farm = oyster_farm(spawn: "1 kg | 7 days | Shop", straw: "10 kg | 0 days | Mill", flushes: [
+    "14 days | 1 kg",
+  ]) + """
     [orders]
     Chez Anna | oyster | 4 kg | 2027-W05
     [closed]
@@ -278,7 +265,7 @@ test "a purchase may move to the first sheet, and closed weeks add no note or sh
       Chez Anna  oyster  4 kg  covered
 
     """
-  expect_result(farm, "--from 2027-W02", CommandResult { stdout })
+  expect_plan(farm, "--from 2027-W02", stdout)
 }
 
 test "a mistake in closed weeks gives no plan" with scenarios {
@@ -293,6 +280,5 @@ test "a mistake in closed weeks gives no plan" with scenarios {
     ),
     ("Mill | 2027-W01 to 2026-W52", "line 12: the closed weeks end before they begin"),
   )
-  refusal = CommandResult { exit_code: 1, stderr: "mushplan: {message}\n" }
-  expect_result(new_years_farm + rows, "--from 2026-W50", refusal)
+  expect_mistake(new_years_farm + rows, "--from 2026-W50", message)
 }

@@ -1,35 +1,25 @@
 // Comments, and the rows that could be taken for one.
-import server/scenarios { CommandResult }
-import ./command { expect_result }
+import server/scenarios
+import ./command { expect_mistake, expect_plan }
 import ./farms { oyster_farm }
 
 test "an order whose name begins with # is refused, and doesn't vanish" with scenarios {
-  farm = """
-    [supplies]
-    spawn | spawn | 1 kg | 7 days | Shop
-    straw | substrate | 10 kg | 0 days | Mill
-    [crops]
-    oyster | spawn | 250 g | straw | 2.5 kg
-    [flushes]
-    oyster | 22 days | 1 kg
+  farm = oyster_farm(spawn: "1 kg | 7 days | Shop", straw: "10 kg | 0 days | Mill", flushes: [
+    "22 days | 1 kg",
+  ]) + """
     [orders]
     Chez Anna | oyster | 3 kg | 2027-W06
     #1 Wok | oyster | 4 kg | 2027-W06
     """
-  stderr = "mushplan: line 10: put a space after # for a comment, or begin the name without #\n"
-  expect_result(farm, "--from 2027-W02", CommandResult { exit_code: 1, stderr })
+  message = "line 10: put a space after # for a comment, or begin the name without #"
+  expect_mistake(farm, "--from 2027-W02", message)
 }
 
 test "other comments are skipped, and a # may come later in a name" with scenarios {
-  farm = """
-    [supplies]
-    spawn | spawn | 1 kg | 7 days | Shop
-    straw | substrate | 10 kg | 0 days | Mill
-    [crops]
-    oyster | spawn | 250 g | straw | 2.5 kg
-    [flushes]
-    #oyster | 36 days | 350 g
-    oyster | 22 days | 1 kg
+  setup = oyster_farm(spawn: "1 kg | 7 days | Shop", straw: "10 kg | 0 days | Mill", flushes: [
+    "22 days | 1 kg",
+  ])
+  farm = setup.replace("[flushes]\n", "[flushes]\n#oyster | 36 days | 350 g\n") + """
     [orders]
     Chez Anna | oyster | 3 kg | 2027-W06
     # Harbor Grill | oyster | 9 kg | 2027-W06
@@ -67,7 +57,7 @@ test "other comments are skipped, and a # may come later in a name" with scenari
       Wok #1     oyster  4 kg  covered
 
     """
-  expect_result(farm, "--from 2027-W02", CommandResult { stdout })
+  expect_plan(farm, "--from 2027-W02", stdout)
 }
 
 test "a mistyped row of [closed] that begins with # gives no plan" with scenarios {
@@ -79,16 +69,19 @@ test "a mistyped row of [closed] that begins with # gives no plan" with scenario
     ("#1 Feed", "#1 Feed | 2027-W01 |", bad_row),
     ("#1 Feed", "#1 Feeds | 2027-W01", bad_row),
   )
-  farm =
-    oyster_farm.replace("Mill", supplier) + "Anna | oyster | 4 kg | 2027-W05\n[closed]\n{row}\n"
-  refusal = CommandResult { exit_code: 1, stderr: "mushplan: {message}\n" }
-  expect_result(farm, "--from 2026-W51", refusal)
+  farm = oyster_farm(straw: "10 kg | 2 days | {supplier}", straw_per_block: "1 kg")
+    + "[orders]\nAnna | oyster | 4 kg | 2027-W05\n[closed]\n{row}\n"
+  expect_mistake(farm, "--from 2026-W51", message)
 }
 
 test "[closed] may have comments, and a supplier's name may have Keeps or a later #"
     with scenarios {
-  farm = oyster_farm.replace("Lab", "Finders Keeps Lab").replace("Mill", "Feed #1 | keeps 60 days")
-  rows = """
+  farm = oyster_farm(
+    spawn: "1 kg | 10 days | Finders Keeps Lab",
+    straw: "10 kg | 2 days | Feed #1 | keeps 60 days",
+    straw_per_block: "1 kg",
+  ) + """
+    [orders]
     Anna | oyster | 4 kg | 2027-W05
     [closed]
     # Finders Keeps Lab | 2026-W53
@@ -116,11 +109,12 @@ test "[closed] may have comments, and a supplier's name may have Keeps or a late
     Nothing to do.
 
     """
-  expect_result(farm + rows, "--from 2026-W51 --weeks 4", CommandResult { stdout })
+  expect_plan(farm, "--from 2026-W51 --weeks 4", stdout)
 }
 
 test "a vertical tab or a form feed ends a comment, and counts as a line" with scenarios {
-  farm = oyster_farm + """
+  farm = oyster_farm(straw_per_block: "1 kg") + """
+    [orders]
     Anna | oyster | 4 kg | 2027-W05
     # new customer\u{b}Bob | oyster | 4 kg | 2027-W05
     # and another\u{c}Cleo | oyster | 2 kg | 2027-W05
@@ -146,5 +140,5 @@ test "a vertical tab or a form feed ends a comment, and counts as a line" with s
       3 bags  spawn (1 kg)  from Lab  arrives 2027-01-07, for 2027-01-11
 
     """
-  expect_result(farm, "--from 2026-W51 --weeks 3", CommandResult { stdout })
+  expect_plan(farm, "--from 2026-W51 --weeks 3", stdout)
 }

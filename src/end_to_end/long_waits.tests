@@ -1,10 +1,11 @@
 // The note on spawn that's bought long before its batch.
 import server/scenarios
-import ./command { expect_first_sheet }
+import ./command { expect_plan }
 import ./farms { oyster_farm }
 
 test "spawn that's bought months ahead is noted once, with its longest wait" with scenarios {
-  farm = oyster_farm + """
+  farm = oyster_farm(straw_per_block: "1 kg") + """
+    [orders]
     Anna | oyster | 4 kg | 2027-W38 to 2027-W40
     Bob | oyster | 1 kg | 2026-W50
     [closed]
@@ -26,7 +27,7 @@ test "spawn that's bought months ahead is noted once, with its longest wait" wit
       1 bag  spawn (1 kg)  from Lab  arrives 2026-12-24, for 2027-09-13
 
     """
-  expect_first_sheet(farm, "2026-W51", stdout)
+  expect_plan(farm, "--from 2026-W51 --weeks 1", stdout)
 }
 
 test "a wait of 29 days is noted, but not one of 28, or one for substrate" with scenarios {
@@ -61,5 +62,5 @@ test "a wait of 29 days is noted, but not one of 28, or one for substrate" with 
       2 bags  straw (10 kg)  from Mill  arrives 2026-12-09, for 2027-01-18
 
     """
-  expect_first_sheet(farm, "2026-W50", stdout)
+  expect_plan(farm, "--from 2026-W50 --weeks 1", stdout)
 }

@@ -1,6 +1,7 @@
 // Bags that keep once they're opened.
-import server/scenarios { CommandResult }
-import ./command { expect_result }
+import server/scenarios
+import ./command { expect_mistake, expect_plan }
+import ./farms { oyster_farm }
 
 test "two crops share the bags that keep, on one Monday and on later ones" with scenarios {
   farm = """
@@ -65,7 +66,7 @@ test "two crops share the bags that keep, on one Monday and on later ones" with 
       pellets       13 kg    opened 2027-01-25, good through 2027-03-26
 
     """
-  expect_result(farm, "--from 2027-W02 --weeks 3", CommandResult { stdout })
+  expect_plan(farm, "--from 2027-W02 --weeks 3", stdout)
 }
 
 test "a bag that won't last the week is shared on its day, and still listed as left over"
@@ -116,18 +117,16 @@ test "a bag that won't last the week is shared on its day, and still listed as l
       straw  8 kg     opened 2027-01-18, good through 2027-01-24
 
     """
-  expect_result(farm, "--from 2027-W02 --weeks 2", CommandResult { stdout })
+  expect_plan(farm, "--from 2027-W02 --weeks 2", stdout)
 }
 
 test "opened and sealed bags are used by their last good day" with scenarios {
-  farm = """
-    [supplies]
-    spawn | spawn | 1 kg | 7 days | Shop | keeps 14 days
-    straw | substrate | 10 kg | 7 days | Mill | keeps 90 days
-    [crops]
-    oyster | spawn | 250 g | straw | 1 kg
-    [flushes]
-    oyster | 22 days | 1 kg
+  farm = oyster_farm(
+    spawn: "1 kg | 7 days | Shop | keeps 14 days",
+    straw: "10 kg | 7 days | Mill | keeps 90 days",
+    straw_per_block: "1 kg",
+    flushes: ["22 days | 1 kg"],
+  ) + """
     [stock]
     spawn | 1 bag | expires 2027-01-19
     spawn | 400 g | opened 2027-01-04 | expires 2027-03-01
@@ -177,18 +176,16 @@ test "opened and sealed bags are used by their last good day" with scenarios {
       straw  4.5 kg   opened 2027-01-13, good through 2027-04-13
 
     """
-  expect_result(farm, "--from 2027-W02 --weeks 3", CommandResult { stdout })
+  expect_plan(farm, "--from 2027-W02 --weeks 3", stdout)
 }
 
 test "the rest of a bag saves orders from being short, for as long as it keeps" with scenarios {
-  farm = """
-    [supplies]
-    spawn | spawn | 2.5 kg | 28 days | Shop | keeps 14 days
-    straw | substrate | 12 kg | 0 days | Mill
-    [crops]
-    oyster | spawn | 250 g | straw | 1.5 kg
-    [flushes]
-    oyster | 22 days | 1 kg
+  farm = oyster_farm(
+    spawn: "2.5 kg | 28 days | Shop | keeps 14 days",
+    straw: "12 kg | 0 days | Mill",
+    straw_per_block: "1.5 kg",
+    flushes: ["22 days | 1 kg"],
+  ) + """
     [stock]
     spawn | 1 bag | expires 2027-03-01
     [orders]
@@ -231,18 +228,16 @@ test "the rest of a bag saves orders from being short, for as long as it keeps" 
       spawn  0.25 kg  opened 2027-01-11, good through 2027-01-25
 
     """
-  expect_result(farm, "--from 2027-W02 --weeks 3", CommandResult { stdout })
+  expect_plan(farm, "--from 2027-W02 --weeks 3", stdout)
 }
 
 test "a mistake in an opened bag gives no plan" with scenarios {
-  farm = """
-    [supplies]
-    spawn | spawn | 1 kg | 7 days | Shop
-    straw | substrate | 10 kg | 7 days | Mill | keeps 90 days
-    [crops]
-    oyster | spawn | 250 g | straw | 1 kg
-    [flushes]
-    oyster | 22 days | 1 kg
+  farm = oyster_farm(
+    spawn: "1 kg | 7 days | Shop",
+    straw: "10 kg | 7 days | Mill | keeps 90 days",
+    straw_per_block: "1 kg",
+    flushes: ["22 days | 1 kg"],
+  ) + """
     [orders]
     Chez Anna | oyster | 3 kg | 2027-W06
     [stock]
@@ -262,6 +257,5 @@ test "a mistake in an opened bag gives no plan" with scenarios {
       "line 12: a bag in stock can't have been opened after 2027-W02",
     ),
   )
-  refusal = CommandResult { exit_code: 1, stderr: "mushplan: {message}\n" }
-  expect_result(farm + stock, "--from 2027-W02", refusal)
+  expect_mistake(farm + stock, "--from 2027-W02", message)
 }

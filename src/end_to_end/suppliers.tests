@@ -1,10 +1,15 @@
 // The ways that a supplier's name can be typed, or mistyped.
-import server/scenarios { CommandResult }
-import ./command { expect_result }
+import server/scenarios
+import ./command { expect_mistake, expect_plan }
 import ./farms { oyster_farm }
 
 test "a closed supplier is closed under each spelling, and printed as it's typed" with scenarios {
-  farm = oyster_farm.replace("Mill", "Miller’s Feed").replace("Lab", "Miller's Feed") + """
+  farm = oyster_farm(
+    spawn: "1 kg | 10 days | Miller's Feed",
+    straw: "10 kg | 2 days | Miller’s Feed",
+    straw_per_block: "1 kg",
+  ) + """
+    [orders]
     Anna | oyster | 4 kg | 2027-W05
     [closed]
     Miller's Feed | 2027-W01
@@ -31,12 +36,13 @@ test "a closed supplier is closed under each spelling, and printed as it's typed
     Nothing to do.
 
     """
-  expect_result(farm, "--from 2026-W51 --weeks 4", CommandResult { stdout })
+  expect_plan(farm, "--from 2026-W51 --weeks 4", stdout)
 }
 
 test "a missing | before keeps gives no plan" with scenarios {
-  farm = oyster_farm.replace("Mill", each("Lab keeps 60 days", "keeps 60 days"))
-    + "Anna | oyster | 4 kg | 2027-W05\n[closed]\nLab | 2027-W01\n"
-  stderr = "mushplan: line 3: write the supplier, then | before keeps\n"
-  expect_result(farm, "--from 2026-W51", CommandResult { exit_code: 1, stderr })
+  supplier = each("Lab keeps 60 days", "keeps 60 days")
+  farm = oyster_farm(straw: "10 kg | 2 days | {supplier}", straw_per_block: "1 kg")
+    + "[orders]\nAnna | oyster | 4 kg | 2027-W05\n[closed]\nLab | 2027-W01\n"
+  message = "line 3: write the supplier, then | before keeps"
+  expect_mistake(farm, "--from 2026-W51", message)
 }
