@@ -66,6 +66,20 @@ test "a mistake in an opened bag is reported with its line" {
   expect mistake_in("{keeping}[stock]\n{row}").starts_with("13: {message}")
 }
 
+test "a row of stock with several mistakes reports its amount, then its dates, then the rest" {
+  (row, message) = each(
+    ("sawdust | 1 kg | expires soon", "a weight is for an opened bag"),
+    ("sawdust | 1 bag | expires soon | opened Monday", "expected a weight"),
+    ("sawdust | some | expires soon", "expected a whole number"),
+    ("sawdust | 1 bag | opened", "expected expires DATE"),
+    ("sawdust | 11 kg | opened Monday | expires", "expected a date"),
+    ("sawdust | 11 kg | arrives 2027-01-01 | opened 2027-01-04", "an opened bag can't weigh more"),
+    ("shiitake spawn | 2 kg | opened 2027-01-04", "an opened bag needs its supply"),
+    ("oyster spawn | 1 kg | arrives 2027-01-01 | opened 2027-01-04", "an opened bag is here"),
+  )
+  expect mistake_in("{keeping}[stock]\n{row}").starts_with("13: {message}")
+}
+
 test "growing batches and orders are read" {
   farm = parse(
     recipes + """

@@ -64,3 +64,56 @@ test "a wait of 29 days is noted, but not one of 28, or one for substrate" with 
     """
   expect_plan(farm, "--from 2026-W50 --weeks 1", stdout)
 }
+
+test "long waits come after the orders at risk, and before the other notes" with scenarios {
+  farm = """
+    [supplies]
+    spawn | spawn | 1 kg | 42 days | Shop
+    straw | substrate | 10 kg | 14 days | Mill
+    king spawn | spawn | 1 kg | 3 days | Lab
+    enoki spawn | spawn | 1 kg | 1 day | Lab
+    [crops]
+    oyster | spawn | 250 g | straw | 2.5 kg
+    enoki | enoki spawn | 250 g | straw | 2.5 kg
+    king | king spawn | 250 g | straw | 2.5 kg
+    [flushes]
+    oyster | 22 days | 1000 g
+    oyster | 29 days | 800 g
+    oyster | 43 days | 200 g
+    enoki | 21 days | 1 kg
+    king | 21 days | 1 kg
+    [stock]
+    spawn | 3 bags | expires 2027-01-25
+    spawn | 1 bag | expires 2027-02-07
+    straw | 2 bags
+    [orders]
+    Chez Anna | oyster | 3 kg | 2027-W09
+    Harbor Grill | oyster | 1 kg | 2027-W06
+    Juniper Room | oyster | 4 kg | 2027-W07
+    Bob | enoki | 4 kg | 2027-W18
+    Bob | king | 4 kg | 2027-W18
+    Bob | king | 4 kg | 2027-W28
+    Bob | oyster | 1 kg | 2026-W53
+    Bob | king | 1 kg | 2027-W01
+    [closed]
+    Lab | 2027-W10 to 2027-W14
+    Lab | 2027-W20 to 2027-W24
+
+    """
+  stdout = """
+    Buying plan from 2027-W02, Monday 2027-01-11
+
+    Every order is covered (6 orders).
+    Notes
+      At risk: 2027-W09, Chez Anna, oyster. A new plan next Monday would send 0.8 kg, not 3 kg.
+      Long wait: king spawn arrives 2027-03-04, for 2027-04-12 (39 days). Check that it will last.
+      Long wait: enoki spawn arrives 2027-03-02, for 2027-04-12 (41 days). Check that it will last.
+      Orders for weeks before 2027-01-11 are left out (lines 27, 28).
+      Unused at expiry on 2027-01-25: 1 bag of spawn (line 17).
+
+    === 2027-W02, Monday 2027-01-11 ===
+    Nothing to do.
+
+    """
+  expect_plan(farm, "--from 2027-W02 --weeks 1", stdout)
+}

@@ -231,6 +231,28 @@ test "the rest of a bag saves orders from being short, for as long as it keeps" 
   expect_plan(farm, "--from 2027-W02 --weeks 3", stdout)
 }
 
+test "with no orders, only a bag that has spoiled by the first Monday is noted" with scenarios {
+  farm = oyster_farm(straw: "10 kg | 9 days | Mill | keeps 7 days") + """
+    [stock]
+    straw | 4 kg | opened 2027-01-03
+    straw | 6 kg | opened 2027-01-04
+    spawn | 0 bags | expires 2027-01-01
+
+    """
+  stdout = """
+    Buying plan from 2027-W02, Monday 2027-01-11
+
+    There are no orders to plan for.
+    Notes
+      Unused at expiry on 2027-01-11: 4 kg of straw (line 9).
+
+    === 2027-W02, Monday 2027-01-11 ===
+    Nothing to do.
+
+    """
+  expect_plan(farm, "--from 2027-W02", stdout)
+}
+
 test "a mistake in an opened bag gives no plan" with scenarios {
   farm = oyster_farm(
     spawn: "1 kg | 7 days | Shop",
