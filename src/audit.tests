@@ -5,15 +5,12 @@ import ./calendar { Day }
 import ./demand
 import ./farm { Batch, Crop, CropId, Farm, Supply }
 import ./farm_file
-import ./helpers { day }
+import ./helpers { day, print_sheets }
 import ./plan
 import ./random_files { FarmFile, random_file, scarce_file, week_of, with_long_holidays }
-import ./sheet
 
 fn print_plan(file: FarmFile, max_weeks: Int? = none) -> Text {
-  farm = farm_file.parse(file.text)
-  wanted = demand.starting_in(farm, week_of(file.today))
-  sheet.render(farm, wanted, plan.make(farm, wanted.today, wanted.orders), max_weeks)
+  print_sheets(file.text, week_of(file.today), max_weeks)
 }
 
 fn any_file(seed: Int) -> FarmFile {

@@ -2,10 +2,17 @@
 import time
 import unicode
 import ./calendar { Day, WeekNumber }
+import ./farm_file
+import ./planner
 
 pub fn date(text: Str) -> time.Date { time.Date.read(text) else panic("not a date") }
 pub fn day(text: Str) -> Day { date(text).day_number() }
 pub fn week(text: Str) -> WeekNumber { WeekNumber.read(text) else panic("not a week") }
+
+// What the program prints for a farm file.
+pub fn print_sheets(file: Str, first_week: WeekNumber, max_weeks: Int? = none) -> Text {
+  planner.sheets(farm_file.parse(file), first_week, max_weeks)
+}
 
 // These come from Unicode's tables, and not from the program. Any white space that doesn't move
 // along a line breaks it.

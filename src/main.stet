@@ -10,8 +10,7 @@ import ./calendar { WeekNumber, WrongDates }
 import ./demand { OffCalendar }
 import ./farm { Mistake }
 import ./farm_file
-import ./plan
-import ./sheet
+import ./planner
 
 // Plans what a mushroom farm should buy and inoculate each Monday, to fill its orders.
 data Options {
@@ -36,9 +35,8 @@ fn local_date() -> time.Date { zone.local(system.time_zone()).to_local(Clock.now
 
 fn run(options: Options) {
   farm = farm_file.parse(io.read_text(options.farm.path()))
-  wanted = demand.starting_in(farm, options.from else week_of_coming_monday(local_date()))
-  planned = plan.make(farm, wanted.today, wanted.orders)
-  io.write_stdout(sheet.render(farm, wanted, planned, options.weeks))
+  first_week = options.from else week_of_coming_monday(local_date())
+  io.write_stdout(planner.sheets(farm, first_week, options.weeks))
 }
 
 fn report(exit_code: u8, message: Str) -> u8 {

@@ -1,7 +1,7 @@
 // Tests the options, the exit codes and damaged files. end_to_end/ has whole plans, by subject.
 import server/scenarios { run_command }
 import ./end_to_end/command { expect_mistake, refusal, with_farm }
-import ./helpers { date, recipes, week }
+import ./helpers { date, print_sheets, recipes, week }
 import ./iso_weeks
 
 const sample: Str = embed "../sample-farm.txt"
@@ -62,8 +62,6 @@ test "a damaged file is planned or refused, and never crashes" (position: u16, b
   )
   index = Int(position) % bytes.size
   if byte is some(new) { bytes[index] = new } else { bytes.truncate(index) }
-  farm = farm_file.parse(bytes.utf8_lossy()) catch _ { return }
-  wanted = demand.starting_in(farm, week("2026-W51")) catch Mistake(_) { return }
-  text = sheet.render(farm, wanted, plan.make(farm, wanted.today, wanted.orders), 9)
+  text = print_sheets(bytes.utf8_lossy(), week("2026-W51"), 9) catch Mistake(_) { return }
   expect text.starts_with("Buying plan from 2026-W51")
 }

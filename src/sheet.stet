@@ -1,4 +1,4 @@
-// Lays out a plan as the grower's weekly sheets, with every short order listed above them.
+// Lays out a finished plan as the grower's weekly sheets, with its short orders and notes on top.
 import time
 import unicode
 import ./calendar { Day, Monday, Week, WeekNumber, monday_of }
@@ -15,7 +15,7 @@ import ./weights { kg }
 type Rows = List<List<Text>>
 
 // `max_weeks` limits the weekly sheets. The short orders and the notes are always listed in full.
-pub fn render(farm: Farm, demand: Demand, plan: Plan, max_weeks: Int?) -> Text {
+pub fn render(farm: Farm, demand: Demand, plan: Plan, risks: [Risk], max_weeks: Int?) -> Text {
   // The plan is one for these orders, and has what `batch_rows` looks up.
   proved require plan.deliveries.map(each => each.order) == demand.orders
   proved require plan.has_each_supply(farm) and plan.has_all_sources(farm)
@@ -27,7 +27,7 @@ pub fn render(farm: Farm, demand: Demand, plan: Plan, max_weeks: Int?) -> Text {
   }
 
   weeks = demand.calendar.weeks_holding(demand.today, last_day(demand, plan))
-  var text = "Buying plan from {title(weeks[0])}\n\n{summary(farm, demand, plan)}"
+  var text = "Buying plan from {title(weeks[0])}\n\n{summary(farm, demand, plan, risks)}"
 
   batches = plan.batches.group_by(batch => batch.day)
   harvests = plan.harvests.sorted_by(each => each.day).group_by(each => monday_of(each.day))
@@ -70,9 +70,7 @@ fn section(heading: Str, rows: [List<Text>]) -> Text {
   text
 }
 
-fn summary(farm: Farm, demand: Demand, plan: Plan) -> Text {
-  proved require plan.has_each_supply(farm)
-
+fn summary(farm: Farm, demand: Demand, plan: Plan, risks: [Risk]) -> Text {
   orders = plan.deliveries.size.with_noun("order")
   verdict = if plan.deliveries.is_empty() {
     "There are no orders to plan for.\n"
@@ -86,7 +84,7 @@ fn summary(farm: Farm, demand: Demand, plan: Plan) -> Text {
     )
   }
 
-  notes = risk.find(farm, demand.today, plan).map(each => risk_note(farm, demand, each))
+  notes = risks.map(each => risk_note(farm, demand, each))
     + plan.allotments.filter_map(each => long_wait_note(farm.supplies[each.supply], each.sources))
     + past_order_notes(demand)
     + expiry_notes(farm, plan, last_day(demand, plan))

@@ -1,5 +1,4 @@
-import ./farm_file
-import ./helpers { recipes, week }
+import ./helpers { print_sheets, recipes, week }
 
 fn sheets_for(
   rows: Str,
@@ -7,9 +6,7 @@ fn sheets_for(
   setup: Str = recipes,
   from: Str = "2026-W52",
 ) -> Text {
-  farm = farm_file.parse(setup + rows)
-  wanted = demand.starting_in(farm, week(from))
-  render(farm, wanted, plan.make(farm, wanted.today, wanted.orders), max_weeks)
+  print_sheets(setup + rows, week(from), max_weeks)
 }
 
 const busy_farm = """
@@ -131,9 +128,7 @@ test "unused stock is noted if it expires by the day of the last flush" {
 test "a flush is on the sheets even if it comes years after the last order" {
   (days, picked) = each((364, "Sun 2028-12-31"), (365, "Mon 2029-01-01"), (729, "Mon 2029-12-31"))
   rows = "[growing]\nshiitake | 1 block | 2028-01-02"
-  farm = farm_file.parse(recipes.replace("70 days", "{days} days") + rows)
-  wanted = demand.starting_in(farm, week("2027-W52"))
-  text = render(farm, wanted, plan.make(farm, wanted.today, wanted.orders), none)
+  text = sheets_for(rows, setup: recipes.replace("70 days", "{days} days"), from: "2027-W52")
   expect text.contains("Pick\n  {picked}  shiitake  1 kg")
 }
 
@@ -149,9 +144,7 @@ test "a name can't send commands to the terminal" {
 
 test "a plan may buy more bags today than a row of the file can hold" {
   rows = "[orders]\nAnna | oyster | 5000 kg | 2027-W04"
-  farm = farm_file.parse(recipes.replace("1 kg  | 10 days", "1 g | 10 days") + rows)
-  wanted = demand.starting_in(farm, week("2026-W52"))
-  text = render(farm, wanted, plan.make(farm, wanted.today, wanted.orders), 1)
+  text = sheets_for(rows, 1, recipes.replace("1 kg  | 10 days", "1 g | 10 days"))
   expect text.contains("Buy\n  1,250,000 bags  oyster spawn") and not text.contains("At risk")
 }
 
