@@ -1,13 +1,12 @@
 // Plans random farm files, and then follows each printed plan as the grower would. She has only her
 // file and the sheets, so this calls none of the program's code to work out what they should say.
-import time
 import ./calendar { Day }
 import ./demand
 import ./farm { Batch, Crop, CropId, Farm, Supply }
 import ./farm_file
-import ./helpers { day, print_sheets }
+import ./helpers { date_of, day, print_sheets, week_of }
 import ./plan
-import ./random_files { FarmFile, random_file, scarce_file, week_of, with_long_holidays }
+import ./random_files { FarmFile, random_file, scarce_file, with_long_holidays }
 
 fn print_plan(file: FarmFile, max_weeks: Int? = none) -> Text {
   print_sheets(file.text, week_of(file.today), max_weeks)
@@ -27,8 +26,7 @@ fn Page.under(self, heading: Str) -> List<List<Text>> {
   @rows.filter(row => row.heading == heading).map(row => row.cells)
 }
 
-fn date(day: Day) -> time.Date { time.Date.from_day_number(day) }
-fn title(monday: Day) -> Text { "{week_of(monday)}, Monday {date(monday)}" }
+fn title(monday: Day) -> Text { "{week_of(monday)}, Monday {date_of(monday)}" }
 
 fn number(cell: Str) -> Int {
   cell.cut(' ').0.to_int() else panic("expected a number first")
@@ -96,10 +94,10 @@ fn pick(farm: Farm, batches: [Batch], page: Page) -> List<Int> {
         if batch.day + flush.days != page.monday + offset { continue }
         grams[Int(batch.crop)] += batch.blocks * flush.per_block
         rows.push([
-          "{weekday} {date(page.monday + offset)}",
+          "{weekday} {date_of(page.monday + offset)}",
           crop.name,
           kg(batch.blocks * flush.per_block),
-          "flush {index + 1} of {batch.blocks.with_noun("block")} from {date(batch.day)}",
+          "flush {index + 1} of {batch.blocks.with_noun("block")} from {date_of(batch.day)}",
         ])
       }
     }
@@ -198,8 +196,8 @@ fn Pile.measure(self, amount: Int) -> Text {
 
 // How a row under Inoculate names it.
 fn Pile.origin(self) -> Text {
-  if @bought is some(monday) { return "bought {date(monday)}" }
-  name = if @opened is some(opened) { "the bag opened {date(opened)}" } else { "stock" }
+  if @bought is some(monday) { return "bought {date_of(monday)}" }
+  name = if @opened is some(opened) { "the bag opened {date_of(opened)}" } else { "stock" }
   if @line is some(line) { "from {name} (line {line})" } else { "from {name}" }
 }
 
@@ -210,7 +208,8 @@ fn buy(file: FarmFile, monday: Day, cells: [Text]) -> Pile {
     else panic("no such supply")
   arrival = monday + supply.lead_days
   needed = day(cells[3].last_bytes(10))
-  expect cells[2..] == ["from {supply.supplier}", "arrives {date(arrival)}, for {date(needed)}"]
+  expect cells[2..]
+    == ["from {supply.supplier}", "arrives {date_of(arrival)}, for {date_of(needed)}"]
   expect number(cells[0]) > 0 and arrival <= needed
   for other in monday..=needed - supply.lead_days by 7 {
     expect file.closed.has((supply.supplier, other)) == (other > monday)
@@ -272,7 +271,7 @@ fn left_over(farm: Farm, shelf: [Pile], monday: Day) -> List<List<Text>> {
   for supply in farm.supplies {
     for pile in shelf.filter(each => each.supply == supply.name and each.last_used == monday) {
       if pile.amount > 0 and pile.opened is some(opened) {
-        dates = "opened {date(opened)}, good through {date(pile.good_until)}"
+        dates = "opened {date_of(opened)}, good through {date_of(pile.good_until)}"
         rows.push([supply.name, kg(pile.amount), dates])
       }
     }
@@ -301,7 +300,7 @@ fn next_mondays_file(file: FarmFile, first: Page) -> FarmFile {
   lines.push("[stock]")
   for cells in first.under("Left over") {
     // The bag's own expiry date would give it the same last good day.
-    expiry = date(day(cells[2].last_bytes(10)) + 1)
+    expiry = date_of(day(cells[2].last_bytes(10)) + 1)
     lines.push("{cells[0]} | {cells[1]} | {cells[2].cut(',').0} | expires {expiry}")
   }
 
@@ -314,7 +313,7 @@ fn next_mondays_file(file: FarmFile, first: Page) -> FarmFile {
 
   lines.push("[growing]")
   for rows in first.under("Inoculate").chunks(3) {
-    lines.push("{rows[0][0]} | {rows[0][1]} | {date(file.today)}")
+    lines.push("{rows[0][0]} | {rows[0][1]} | {date_of(file.today)}")
   }
 
   text = lines.join("\n")
@@ -392,13 +391,13 @@ fn other_notes(file: FarmFile, shelf: [Pile], until: Day) -> List<Text> {
   if not past.is_empty() {
     noun = if past.size == 1 { "line" } else { "lines" }
     lines = past.map(each => "{each.line}").join(", ")
-    notes.push("Orders for weeks before {date(file.today)} are left out ({noun} {lines}).")
+    notes.push("Orders for weeks before {date_of(file.today)} are left out ({noun} {lines}).")
   }
 
   for pile in shelf.filter(each => each.amount > 0 and each.good_until < until) {
     line = pile.line else continue
     unused = "{pile.measure(pile.amount)} of {pile.supply}"
-    notes.push("Unused at expiry on {date(pile.good_until + 1)}: {unused} (line {line}).")
+    notes.push("Unused at expiry on {date_of(pile.good_until + 1)}: {unused} (line {line}).")
   }
 
   notes
@@ -426,7 +425,7 @@ test "a grower who buys what the sheets say has just the bags that they tell her
     rows = page.under("Inoculate")
     for index, batch in started(farm, page) {
       crop = farm.crops[batch.crop]
-      expect rows[3 * index][2] == "first flush {date(page.monday + crop.flushes[0].days)}"
+      expect rows[3 * index][2] == "first flush {date_of(page.monday + crop.flushes[0].days)}"
       for offset, each in [crop.spawn, crop.substrate] {
         grams = batch.blocks * each.per_block
         supply = farm.supplies[each.supply]
@@ -455,7 +454,7 @@ test "each short order is printed with the plan's whole reason" (seed: Int) {
   expect rows.size == shortages.size
   for index, shortage in shortages {
     reason = rows[index][4]
-    first_flush = date(file.today + farm.crops[shortage.delivery.order.crop].flushes[0].days)
+    first_flush = date_of(file.today + farm.crops[shortage.delivery.order.crop].flushes[0].days)
     match shortage.obstacle {
       :too_late => expect reason == "too late to grow before {first_flush}"
       :lacks(ids) => {

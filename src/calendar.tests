@@ -1,4 +1,4 @@
-import ./helpers { date, day, week }
+import ./helpers { date, date_of, day, week }
 
 expect WeekNumber.read("2026-W53") == WeekNumber { year: 2026, week: 53 }
 expect "{week("2027-W5")}" == "2027-W05"
@@ -28,7 +28,7 @@ test "the first and last years load" {
 }
 
 fn every_seventh_day(first: Str, count: Size) -> List<time.Date> {
-  List.filled_by(count, i => time.Date.from_day_number(day(first) + 7 * i))
+  List.filled_by(count, i => date_of(day(first) + 7 * i))
 }
 
 test "a missing week 53 is caught" {

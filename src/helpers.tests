@@ -9,6 +9,14 @@ pub fn date(text: Str) -> time.Date { time.Date.read(text) else panic("not a dat
 pub fn day(text: Str) -> Day { date(text).day_number() }
 pub fn week(text: Str) -> WeekNumber { WeekNumber.read(text) else panic("not a week") }
 
+// These two use Stet's own dates, and neither Python's nor the program's calendar.
+pub fn date_of(day: Day) -> time.Date { time.Date.from_day_number(day) }
+
+pub fn week_of(day: Day) -> WeekNumber {
+  (year, week) = date_of(day).iso_week()
+  WeekNumber { year, week }
+}
+
 // What the program prints for a farm file.
 pub fn print_sheets(file: Str, first_week: WeekNumber, max_weeks: Int? = none) -> Text {
   planner.sheets(farm_file.parse(file), first_week, max_weeks)

@@ -1,23 +1,15 @@
 // Writes small random farm files around New Year's, along with what each one means.
 import random
-import time
 import ./calendar { Day, WeekNumber }
 import ./closures { Closures, Span }
 import ./farm {
   Batch, Booking, Crop, CropId, Days, Farm, Flush, Growing, Ingredient, Kind, Lot, Supply, SupplyId,
 }
 import ./farm_file
+import ./helpers { date_of, week_of }
 
 // `today` is the Monday to plan from. `closed` has a supplier and a Monday for each closed week.
 pub data FarmFile { text: Text, farm: Farm, today: Day, closed: List<(Text, Day)> = [] }
-
-// This uses Stet's own dates, and neither Python's nor the program's calendar.
-pub fn week_of(day: Day) -> WeekNumber {
-  (year, week) = time.Date.from_day_number(day).iso_week()
-  WeekNumber { year, week }
-}
-
-fn date(day: Day) -> time.Date { time.Date.from_day_number(day) }
 
 // Returns the new line's number.
 fn FarmFile.add_line(edit self, line: Str) -> Int {
@@ -38,6 +30,10 @@ fn keeps_cell(keeps: Days?) -> Text {
   if keeps is some(days) { " | keeps {days} days" } else { "" }
 }
 
+fn weeks_cell(first: WeekNumber, last: WeekNumber) -> Text {
+  if first == last { "{first}" } else { "{first} to {last}" }
+}
+
 fn FarmFile.add_supply(edit self, edit rng: random.Rng, name: Str, kind: Kind, may_keep: Bool) {
   bag = 250 * (1 + rng.below(6))
   lead_days = days_up_to(edit rng, 3)
@@ -54,13 +50,13 @@ fn FarmFile.add_supply(edit self, edit rng: random.Rng, name: Str, kind: Kind, m
     if keeps_days is not none and rng.below(2) == 0 {
       opened = @today + 6 - days_up_to(edit rng, 3)
       lot = Lot { ..lot, amount: bag - 125 * rng.below(bag / 125), opened }
-      row = "{name} | {lot.amount} g | opened {date(opened)}"
+      row = "{name} | {lot.amount} g | opened {date_of(opened)}"
     } else if rng.below(3) == 0 {
       lot.arrives = @today + days_up_to(edit rng, 3)
     }
 
-    if lot.expires is some(day) { row.add(" | expires {date(day)}") }
-    if lot.arrives is some(day) { row.add(" | arrives {date(day)}") }
+    if lot.expires is some(day) { row.add(" | expires {date_of(day)}") }
+    if lot.arrives is some(day) { row.add(" | arrives {date_of(day)}") }
     lot.line = @add_line(row)
     lots.push(lot)
   }
@@ -94,7 +90,7 @@ fn FarmFile.add_growing(edit self, edit rng: random.Rng) {
   crop = CropId.at(@farm.crops, rng.below(@farm.crops.size))
   batch = Batch { crop, blocks: rng.below(5), day: @today + 6 - rng.below(35) }
   line =
-    @add_line("[growing]\n{@farm.crops[crop].name} | {batch.blocks} blocks | {date(batch.day)}")
+    @add_line("[growing]\n{@farm.crops[crop].name} | {batch.blocks} blocks | {date_of(batch.day)}")
   @farm.growing.push(Growing { line, batch })
 }
 
@@ -105,29 +101,32 @@ fn FarmFile.add_booking(edit self, edit rng: random.Rng) {
   weight = 250 * (1 + rng.below(12)) + rng.below(2)
   start = @today + 7 * (rng.below(9) - 2)
   (first, last) = (week_of(start), week_of(start + 7 * rng.below(4)))
-  weeks = if first == last { "{first}" } else { "{first} to {last}" }
   _ = @add_line("[orders]\n# restaurant | crop | weight | weeks")
-  line = @add_line("{restaurant} | {@farm.crops[crop].name} | {weight} g | {weeks}")
+  line =
+    @add_line("{restaurant} | {@farm.crops[crop].name} | {weight} g | {weeks_cell(first, last)}")
   @farm.bookings.push(Booking { line, restaurant, crop, weight, first, last })
+}
+
+fn FarmFile.suppliers(self) -> Set<Text> { Set.of(@farm.supplies.map(supply => supply.supplier)) }
+
+// Adds a row of [closed], in which the supplier's name is written as `spelling`.
+fn FarmFile.close(edit self, supplier: Str, spelling: Str, span: Span) {
+  @text.add("{spelling} | {weeks_cell(week_of(span.first), week_of(span.last))}\n")
+  for monday in span.first..=span.last by 7 { @closed.push((supplier, monday)) }
+  for edit supply in @farm.supplies {
+    if supply.supplier == supplier { supply.closed = Closures.of(supply.closed.spans + [span]) }
+  }
 }
 
 // Gives the file as it is, and then with closed weeks, which may overlap or be past.
 fn maybe_closing(take file: FarmFile, edit rng: random.Rng) -> FarmFile {
   if each(true, false) { return file }
   file.text.add("[closed]\n")
-  for supplier in Set.of(file.farm.supplies.map(supply => supply.supplier)) {
-    var spans = List<Span>()
+  for supplier in file.suppliers() {
     for _ in 0..rng.below(4) {
       first = file.today + 7 * (rng.below(10) - 2)
       last = first + 7 * rng.below(3)
-      weeks = if first == last { "{week_of(first)}" } else { "{week_of(first)} to {week_of(last)}" }
-      file.text.add("{supplier.upper_ascii()} | {weeks}\n")
-      for monday in first..=last by 7 { file.closed.push((supplier, monday)) }
-      spans.push(Span { first, last })
-    }
-
-    for edit supply in file.farm.supplies {
-      if supply.supplier == supplier { supply.closed = Closures.of(spans) }
+      file.close(supplier, supplier.upper_ascii(), Span { first, last })
     }
   }
 
@@ -175,8 +174,8 @@ pub fn scarce_file(seed: Int) -> FarmFile {
       [supplies]
       {crop} spawn | spawn | 1 kg | {35 + days_up_to(edit rng, 2)} days | Shop{keeps}
       [stock]
-      {crop} spawn | {4 + rng.below(3)} bags | expires {date(today + 1 + rng.below(10))}
-      {crop} spawn | {1 + rng.below(3)} bags | expires {date(today + 36 + rng.below(21))}
+      {crop} spawn | {4 + rng.below(3)} bags | expires {date_of(today + 1 + rng.below(10))}
+      {crop} spawn | {1 + rng.below(3)} bags | expires {date_of(today + 36 + rng.below(21))}
       [crops]
       {crop} | {crop} spawn | 250 g | straw | 1 kg
       [flushes]
@@ -184,7 +183,7 @@ pub fn scarce_file(seed: Int) -> FarmFile {
       {crop} | {7 * second + rng.below(7)} days | {400 + 100 * rng.below(4)} g
       {crop} | {7 * third + rng.below(7)} days | {100 + 100 * rng.below(2)} g
       [growing]
-      {crop} | {rng.below(3)} blocks | {date(today + 6 - rng.below(35))}
+      {crop} | {rng.below(3)} blocks | {date_of(today + 6 - rng.below(35))}
 
       """)
 
@@ -209,11 +208,9 @@ pub fn with_long_holidays(take file: FarmFile, seed: Int) -> FarmFile {
   file.text.add("[orders]\n")
   for crop in file.farm.crops { file.text.add("Bo | {crop.name} | 1 kg | {weeks}\n") }
   file.text.add("[closed]\n")
-  for supplier in Set.of(file.farm.supplies.map(supply => supply.supplier)) {
+  for supplier in file.suppliers() {
     for first in [file.today + 7 * 10, file.today + 7 * 18] {
-      last = first + 7 * (2 + rng.below(3))
-      file.text.add("{supplier} | {week_of(first)} to {week_of(last)}\n")
-      for monday in first..=last by 7 { file.closed.push((supplier, monday)) }
+      file.close(supplier, supplier, Span { first, last: first + 7 * (2 + rng.below(3)) })
     }
   }
 

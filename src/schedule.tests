@@ -1,7 +1,6 @@
-import time
 import ./demand
 import ./farm_file
-import ./helpers { recipes, week }
+import ./helpers { date_of, recipes, week }
 
 // Plans from Monday 2026-12-07, and describes the batches.
 fn batches_for(rows: Str, setup: Str = recipes) -> List<Text> {
@@ -10,9 +9,7 @@ fn batches_for(rows: Str, setup: Str = recipes) -> List<Text> {
   expected = harvests.of_batches(farm, farm.growing.map(growing => growing.batch))
   for_orders(farm, demand.today, expected, demand.orders)
     .batches()
-    .map(
-      batch => "{time.Date.from_day_number(batch.day)} {batch.blocks} {farm.crops[batch.crop].name}"
-    )
+    .map(batch => "{date_of(batch.day)} {batch.blocks} {farm.crops[batch.crop].name}")
 }
 
 test "a batch is counted back through week 53" {
