@@ -231,6 +231,7 @@ test "a random farm reads back with the same line numbers, however each line end
 
 test "a comment runs past any space, and past no line break, in every section" {
   text = """
+    # My farm
     {recipes}[stock]
     sawdust | 1 bag
     [growing]
@@ -241,7 +242,9 @@ test "a comment runs past any space, and past no line break, in every section" {
     The Mill | 2027-W01
     """
   expected = parse(text.replace("\n", "\n# a remark\n"))
+  expect expected.bookings.size == 1
   for end in line_breaks {
+    expect parse(text.replace("\n", "{end}")) == parse(text)
     expect parse(text.replace("\n", "\n# a remark{end}")) == expected
   }
 
@@ -252,11 +255,6 @@ test "a comment runs past any space, and past no line break, in every section" {
 
 test "comments, blank lines and a Windows editor's marks are skipped" {
   expect parse("\u{feff}# My farm\r\n\r\n" + recipes.replace("\n", "\r\n")) == parse(recipes)
-}
-
-test "a comment ends at a carriage return, and doesn't hide the orders after it" {
-  text = "# My farm\n{recipes}[orders]\nAnna | oyster | 1 kg | 2027-W05\n"
-  expect parse(text.replace("\n", "\r")).bookings.size == 1
 }
 
 // Every way to begin a line with up to three of these. The wide spaces aren't a space or a tab.
