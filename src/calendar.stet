@@ -39,6 +39,18 @@ pub WeekNumber is Shown {
 
 pub data Week { number: WeekNumber, monday: Monday }
 
+// The ways that a week or a plan can fall outside the calendar.
+pub type OffCalendar = no_such_week(WeekNumber) | past_year_9999
+
+pub OffCalendar is Shown {
+  fn text(self) -> Text {
+    match self {
+      :no_such_week(week) => "there's no {week}, since {week.year} has only 52 weeks"
+      :past_year_9999 => "the plan would come too close to the calendar's end, in the year 9999"
+    }
+  }
+}
+
 // The ways that Python's answer can be wrong.
 pub type WrongDates =
   | not_seven_days_apart(WeekNumber)

@@ -1,8 +1,8 @@
 // Puts the farm's orders on the calendar, as seen from the week that the plan starts in.
 part proofs/demand
 
-import ./calendar { Calendar, Monday, Week, WeekNumber, numbers_follow_mondays }
-import ./farm { Booking, CropId, Farm, Mistake }
+import ./calendar { Calendar, Monday, OffCalendar, Week, WeekNumber, numbers_follow_mondays }
+import ./farm { Booking, CropId, Farm, Mistake, named_monday }
 import ./iso_weeks { Year }
 import ./weights { Weight }
 
@@ -17,17 +17,6 @@ pub data Demand {
 }
 
 const last_date = 2_932_896  // This is 9999-12-31.
-
-pub type OffCalendar = no_such_week(WeekNumber) | past_year_9999
-
-pub OffCalendar is Shown {
-  fn text(self) -> Text {
-    match self {
-      :no_such_week(week) => "there's no {week}, since {week.year} has only 52 weeks"
-      :past_year_9999 => "the plan would come too close to the calendar's end, in the year 9999"
-    }
-  }
-}
 
 spec fn order_in(booking: Booking, monday: Monday) -> Order {
   Order { restaurant: booking.restaurant, crop: booking.crop, weight: booking.weight, monday }
@@ -125,8 +114,8 @@ pub fn starting_in(farm: Farm, first_week: WeekNumber) -> Demand {
     invariant past_lines
       == farm.bookings[..at].filter(each => each.first < first_week).map(each => each.line)
 
-    first = monday_in(calendar, booking, booking.first)
-    last = monday_in(calendar, booking, booking.last)
+    first = named_monday(calendar, booking.first, booking.line)
+    last = named_monday(calendar, booking.last, booking.line)
     if first < today { past_lines.push(booking.line) }
     if last < today { continue }
     add_weekly(edit orders, booking, calendar, max(first, today), last)
@@ -177,11 +166,6 @@ fn sort_by_week(edit orders: List<Order>) {
   prove every monday: Monday { due(orders, monday) == due(before, monday) } by {
     sort_keeps_weeks(orders, before, monday)
   }
-}
-
-fn monday_in(calendar: Calendar, booking: Booking, week: WeekNumber) -> Monday {
-  calendar.monday(week)
-    else fail Mistake { line: booking.line, message: "{OffCalendar.no_such_week(week)}" }
 }
 
 fn load_calendar(farm: Farm, first_week: WeekNumber) -> Calendar {

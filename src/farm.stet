@@ -1,6 +1,6 @@
 // What the grower's file says.
 import time { DayNumber }
-import ./calendar { Day, WeekNumber }
+import ./calendar { Calendar, Day, Monday, OffCalendar, WeekNumber }
 import ./closures { Closures }
 import ./weights { Weight }
 
@@ -80,3 +80,8 @@ pub data Booking {
 
 // Something wrong on a line of the file.
 pub data Mistake { line: Int, message: Text }
+
+// Returns the Monday of a week that this line of the file names. The calendar has the week's year.
+pub fn named_monday(calendar: Calendar, week: WeekNumber, line: Int) -> Monday {
+  calendar.monday(week) else fail Mistake { line, message: "{OffCalendar.no_such_week(week)}" }
+}

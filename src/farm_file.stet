@@ -2,10 +2,9 @@
 import unicode
 import ./calendar { Calendar, Monday, WeekNumber }
 import ./closures { Closures, Span }
-import ./demand { OffCalendar }
 import ./farm {
   Amount, Batch, Booking, Crop, CropId, Days, Farm, Flush, Flushes, Growing, Ingredient, Kind, Lot,
-  Supply, SupplyId,
+  Supply, SupplyId, named_monday,
 }
 import ./iso_weeks { Year }
 import ./rows { Row }
@@ -216,5 +215,5 @@ fn add_closures(edit farm: Farm, closed_rows: [Row]) {
 // A closed week may be far outside the plan's calendar, so each year that's named gets its own.
 fn find_monday(edit years: Map<Year, Calendar>, row: Row, week: WeekNumber) -> Monday {
   if not years.has(week.year) { years[week.year] = Calendar.load(week.year, week.year) }
-  years[week.year].monday(week) else fail row.mistake("{OffCalendar.no_such_week(week)}")
+  named_monday(years[week.year], week, row.line)
 }

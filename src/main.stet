@@ -6,8 +6,7 @@ import io
 import system
 import time
 import zone
-import ./calendar { WeekNumber, WrongDates }
-import ./demand { OffCalendar }
+import ./calendar { OffCalendar, WeekNumber, WrongDates }
 import ./farm { Mistake }
 import ./farm_file
 import ./planner
