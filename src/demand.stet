@@ -1,9 +1,9 @@
 // Puts the farm's orders on the calendar, as seen from the week that the plan starts in.
 part proofs/demand
 
-import ./calendar { Calendar, Monday, OffCalendar, Week, WeekNumber, numbers_follow_mondays }
-import ./farm { Booking, CropId, Farm, Mistake, named_monday }
-import ./iso_weeks { Year }
+import ./calendar { Calendar, Monday, Week, WeekNumber, numbers_follow_mondays }
+import ./farm { Booking, CropId, Farm, named_monday }
+import ./horizon
 import ./weights { Weight }
 
 // What one restaurant wants of one crop in the week that begins on `monday`.
@@ -15,8 +15,6 @@ pub data Demand {
   orders: List<Order>,    // They're in order of priority: by week, and then as the file lists them.
   past_lines: List<Int>,  // These rows of [orders] have weeks before today, which are left out.
 }
-
-const last_date = 2_932_896  // This is 9999-12-31.
 
 spec fn order_in(booking: Booking, monday: Monday) -> Order {
   Order { restaurant: booking.restaurant, crop: booking.crop, weight: booking.weight, monday }
@@ -73,31 +71,7 @@ pub fn starting_in(farm: Farm, first_week: WeekNumber) -> Demand {
       == farm.bookings.filter(each => each.first < first_week).map(each => each.line)
   }
 
-  calendar = load_calendar(farm, first_week)
-  today = calendar.monday(first_week) else fail OffCalendar.no_such_week(first_week)
-
-  // Such a batch would need bags that the plan hasn't set aside.
-  if farm.growing.first_where(growing => growing.batch.day >= today + 7) is some(late) {
-    fail Mistake { line: late.line, message: "a growing batch can't start after {first_week}" }
-  }
-
-  // The file can't know what will be left in a bag that's opened in a later week.
-  late_bags = farm.supplies.flat_map(
-    supply => supply.lots.filter(lot => lot.opened is some(day) and day >= today + 7)
-  )
-  if late_bags.map(lot => lot.line).min() is some(line) {
-    fail Mistake { line, message: "a bag in stock can't have been opened after {first_week}" }
-  }
-
-  // The calendar's last week ends in the year 10000, on days that can't be printed.
-  for growing in farm.growing {
-    if farm.crops[growing.batch.crop].flushes.any(
-      flush => growing.batch.day + flush.days > last_date
-    ) {
-      fail OffCalendar.past_year_9999
-    }
-  }
-
+  (calendar, today) = horizon.load(farm, first_week)
   var orders = List<Order>(), past_lines = List<Int>()
   proof numbers_follow_mondays(calendar)
   for at, booking in farm.bookings {
@@ -166,20 +140,4 @@ fn sort_by_week(edit orders: List<Order>) {
   prove every monday: Monday { due(orders, monday) == due(before, monday) } by {
     sort_keeps_weeks(orders, before, monday)
   }
-}
-
-fn load_calendar(farm: Farm, first_week: WeekNumber) -> Calendar {
-  var first = first_week.year, last = first_week.year
-  for booking in farm.bookings {
-    first = min(first, booking.first.year)
-    last = max(last, booking.last.year)
-  }
-
-  // A flush, a purchase or an opened bag's last good day can come after the last order. The
-  // shortest year has 364 days.
-  waits = farm.supplies.map(supply => supply.lead_days)
-    + farm.supplies.filter_map(supply => supply.keeps_days)
-    + farm.crops.flat_map(crop => crop.flushes.map(flush => flush.days))
-  extra_years = (waits.max() else 0).ceil_div(364)
-  Calendar.load(first, Year.of(last + extra_years) else fail OffCalendar.past_year_9999)
 }

@@ -1,3 +1,4 @@
+import ./farm { Mistake }
 import ./farm_file
 import ./helpers { day, recipes, week }
 
@@ -44,30 +45,4 @@ test "week 53 of a short year is refused, and isn't taken for the next week 1" {
   }
 
   expect demand_for("", "2027-W53") fails :no_such_week(_)
-}
-
-test "a growing batch may have started in the first week, but no later" {
-  expect demand_for("[growing]\noyster | 1 block | 2027-01-10", "2027-W01").orders.is_empty()
-  expect demand_for("[growing]\noyster | 1 block | 2027-01-11", "2027-W01") fails Mistake {
-    line: 13,
-    ..,
-  }
-}
-
-test "a bag may have been opened in the first week, but no later" {
-  stock =
-    "[supplies]\nstraw | substrate | 9 kg | 0 days | Mill | keeps 9 days\n[stock]\nstraw | 4 kg"
-  expect demand_for("{stock} | opened 2027-01-10", "2027-W01").orders.is_empty()
-  expect demand_for("{stock} | opened 2027-01-11", "2027-W01") fails Mistake {
-    line: 15,
-    message: "a bag in stock can't have been opened after 2027-W01",
-  }
-}
-
-expect demand_for("", "9999-W01") fails :past_year_9999
-
-test "a flush may come on the last day of 9999, but no later" {
-  slow = recipes.replace("70 days", "364 days") + "[growing]\nshiitake | 1 block | "
-  expect starting_in(farm_file.parse(slow + "9999-01-01"), week("9998-W53")).orders.is_empty()
-  expect starting_in(farm_file.parse(slow + "9999-01-02"), week("9998-W53")) fails :past_year_9999
 }
