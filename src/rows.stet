@@ -5,14 +5,16 @@ import ./calendar { Day, WeekNumber }
 import ./farm { Count, Days, Mistake }
 import ./weights { Weight }
 
-pub table Section | columns: Str                                         | min_cells: Int                         | max_cells: Int {
-  supplies        | "name | spawn or substrate | bag size | lead time | supplier | maybe keeps N days" | 5        | 6
-  crops           | "name | spawn | spawn per block | substrate | substrate per block" | 5                        | 5
-  flushes         | "crop | days after inoculation | yield per block"    | 3                                      | 3
-  stock           | "supply | bags or a weight, and up to two of | expires DATE | arrives DATE | opened DATE" | 2 | 4
-  growing         | "crop | blocks | date inoculated"                    | 3                                      | 3
-  orders          | "restaurant | crop | weight | WEEK, or WEEK to WEEK" | 4                                      | 4
-  closed          | "supplier | WEEK, or WEEK to WEEK"                   | 2                                      | 2
+// `names_business` marks the rows that begin with a business's name, which people do write with #
+// first. There, a line that could be a row or a comment is refused, so that no row is quietly lost.
+pub table Section | min_cells: Int | max_cells: Int | names_business: Bool | columns: Str {
+  supplies        | 5              | 6              | false                | "name | spawn or substrate | bag size | lead time | supplier | maybe keeps N days"
+  crops           | 5              | 5              | false                | "name | spawn | spawn per block | substrate | substrate per block"
+  flushes         | 3              | 3              | false                | "crop | days after inoculation | yield per block"
+  stock           | 2              | 4              | false                | "supply | bags or a weight, and up to two of | expires DATE | arrives DATE | opened DATE"
+  growing         | 3              | 3              | false                | "crop | blocks | date inoculated"
+  orders          | 4              | 4              | true                 | "restaurant | crop | weight | WEEK, or WEEK to WEEK"
+  closed          | 2              | 2              | true                 | "supplier | WEEK, or WEEK to WEEK"
 }
 
 // It has as many cells as its section allows, and none is blank.
@@ -32,7 +34,7 @@ pub fn split(text: Str) -> List<Row> {
   for index, untrimmed in with_newlines(text).trim_prefix("\u{feff}").lines() {
     line = index + 1
     content = unicode.trim(untrimmed)
-    if (current == :orders or current == :closed) and could_be_row_or_comment(content) {
+    if current is some(section) and section.names_business and could_be_row_or_comment(content) {
       fail Mistake {
         line,
         message: "put a space after # for a comment, or begin the name without #",
@@ -58,6 +60,7 @@ pub fn split(text: Str) -> List<Row> {
 }
 
 // "#1 Wok | oyster | ..." may be an order for "#1 Wok", or one for "1 Wok" that's commented out.
+// Likewise, "#1 Feed | 2027-W01" may close "#1 Feed". A space or a tab after the # settles it.
 fn could_be_row_or_comment(content: Str) -> Bool {
   rest = content.strip_prefix("#") else return false
   rest.has('|') and not rest.starts_with(" ") and not rest.starts_with("\t")
