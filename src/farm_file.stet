@@ -19,7 +19,7 @@ pub fn parse(text: Str) -> Farm {
   for row in all.filter(each => each.section is :stock) { add_lot(edit farm, row) }
   flush_rows = all.filter(each => each.section is :flushes)
   for row in all.filter(each => each.section is :crops) { add_crop(edit farm, row, flush_rows) }
-  for row in flush_rows { _ = find_crop(farm, row, row.cells[0]) }
+  refuse_stray_flushes(farm, flush_rows)
   for row in all.filter(each => each.section is :growing) { add_growing(edit farm, row) }
   for row in all.filter(each => each.section is :orders) { add_booking(edit farm, row) }
   add_closures(edit farm, all.filter(each => each.section is :closed))
@@ -166,6 +166,11 @@ fn parse_flushes(crop: Str, flush_rows: [Row]) -> List<Flush> {
   }
 
   flushes
+}
+
+// Each crop has picked out its own rows, so one for a crop that isn't listed would go unnoticed.
+fn refuse_stray_flushes(farm: Farm, flush_rows: [Row]) {
+  for row in flush_rows { _ = find_crop(farm, row, row.cells[0]) }
 }
 
 fn add_growing(edit farm: Farm, row: Row) {

@@ -1,8 +1,10 @@
-// Makes the whole plan. Its claims are the rules of NOTES.md, stated of what the sheet is given.
+// Makes the whole plan. The claims of `make` are about its batches, bags and deliveries, as the
+// sheets are given them. README.md says which rules are proved elsewhere, or only tested.
 import ./calendar { Monday }
 import ./demand { Order }
 import ./farm { Batch, CropId, Farm, SupplyId }
 import ./harvests { Delivery, Harvest, grown, is_needed, picked, promised }
+import ./reach { out_of_reach }
 import ./schedule { Obstacle }
 import ./stock { Source }
 
@@ -145,11 +147,4 @@ fn allot_all(farm: Farm, today: Monday, batches: [Batch]) -> List<Allotment> {
   }
 
   allotments
-}
-
-// A panic that each caller has to prove that it never gets to.
-pub fn out_of_reach(why: Str) -> never {
-  proved require false
-
-  panic("{why}")
 }

@@ -239,15 +239,19 @@ fn spare_blocks(farm: Farm, unsold: Unsold, batch: Batch) -> Blocks {
   crop = farm.crops[batch.crop]
   var spare = batch.blocks
   for flush in crop.flushes {
-    week: Monday = batch.day + flush.days / 7 * 7
+    week: Monday = batch.day + days_to_week_of(flush)
     spare = min(spare, unsold.left(batch.crop, week) / yield_in_week_of(crop, flush))
   }
 
   spare
 }
 
+// Returns the days from a batch's Monday to the Monday of this flush's week. A harvest serves the
+// whole week that it's in, so the days beyond whole weeks don't count.
+fn days_to_week_of(flush: Flush) -> Int { flush.days / 7 * 7 }
+
 // Returns the Monday on which to inoculate, for this flush to come in the order's week.
-fn start_for(order: Order, flush: Flush) -> Monday { order.monday - flush.days / 7 * 7 }
+fn start_for(order: Order, flush: Flush) -> Monday { order.monday - days_to_week_of(flush) }
 
 // What a block yields in the week of this flush, which may have a second flush in it.
 fn yield_in_week_of(crop: Crop, flush: Flush) -> Grams {

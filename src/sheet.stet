@@ -5,7 +5,8 @@ import ./calendar { Day, Monday, Week, WeekNumber, monday_of }
 import ./demand { Demand, Order }
 import ./farm { Batch, CropId, Farm, Lot, Supply, SupplyId }
 import ./harvests { Delivery, Harvest }
-import ./plan { Plan, Shortage, out_of_reach }
+import ./plan { Plan, Shortage }
+import ./reach { out_of_reach }
 import ./risk { Risk }
 import ./stock { Source }
 import ./waits
