@@ -1,10 +1,10 @@
 // Finds the orders that next Monday's plan would send less than today's does. Each run shares
 // scarce stock afresh, so the only way to know is to make that plan too.
 import ./calendar { Monday }
-import ./farm { Farm, Growing, Supply }
+import ./farm { Farm }
 import ./harvests { Delivery }
+import ./next_monday { after_first_sheet }
 import ./plan { Plan }
-import ./stock
 import ./weights { Grams }
 
 // `promise` is from today's plan, and `next_covered` is what next Monday's would send in its place.
@@ -55,30 +55,4 @@ pub fn find(farm: Farm, today: Monday, planned: Plan) -> List<Risk> {
   }
 
   risks
-}
-
-// The farm once today's sheet has been followed. What's new has line 0, since it isn't in the file.
-fn after_first_sheet(farm: Farm, today: Monday, planned: Plan) -> Farm {
-  proved require planned.has_each_supply(farm)
-  claim result.growing.map(each => each.batch)
-    == farm.growing.map(each => each.batch) + planned.batches.filter(batch => batch.day == today)
-  claim result.crops == farm.crops and result.supplies.size == farm.supplies.size
-  claim every index, supply in farm.supplies {
-    after = result.supplies[index]
-    after == Supply { ..supply, lots: after.lots }
-      and stock.is_stock_after(supply, today, planned.allotments[index].sources, after.lots)
-  }
-
-  started = planned.batches.filter(batch => batch.day == today)
-  var next = Farm {
-    ..farm,
-    growing: farm.growing + started.map(batch => Growing { line: 0, batch }),
-  }
-
-  for each in planned.allotments {
-    next.supplies[each.supply].lots =
-      stock.lots_after(farm.supplies[each.supply], today, each.sources)
-  }
-
-  next
 }

@@ -9,6 +9,7 @@ import ./plan { Plan, Shortage }
 import ./reach { out_of_reach }
 import ./risk { Risk }
 import ./stock { Source }
+import ./usage
 import ./waits
 import ./weights { kg }
 
@@ -36,7 +37,7 @@ pub fn render(farm: Farm, demand: Demand, plan: Plan, risks: [Risk], max_weeks: 
   purchases = purchase_rows(farm, plan)
   left_over = left_over_rows(farm, plan)
   sources = sources_by_batch(plan)
-  lots = plan.allotments.map(each => stock.all_lots(farm.supplies[each.supply], each.sources))
+  lots = plan.allotments.map(each => usage.all_lots(farm.supplies[each.supply], each.sources))
   for week in weeks.first_items(max_weeks else weeks.size) {
     picked = harvests.get(week.monday) else []
     due = deliveries.get(week.monday) else []
@@ -134,7 +135,7 @@ fn expiry_notes(farm: Farm, plan: Plan, until: Day) -> List<Text> {
   var notes = List<Text>()
   for allotment in plan.allotments {
     supply = farm.supplies[allotment.supply]
-    unused = stock.unused(supply, allotment.sources)
+    unused = usage.unused(supply, allotment.sources)
     for index, lot in supply.lots {
       if unused[index] > 0 and stock.spoils_on(supply, lot) is some(expiry) and expiry <= until {
         amount = if lot.opened is none { bags(unused[index]) } else { kg(unused[index]) }
@@ -154,7 +155,7 @@ fn purchase_rows(farm: Farm, plan: Plan) -> Map<Monday, Rows> {
   var rows = Map<Monday, Rows>()
   for allotment in plan.allotments {
     supply = farm.supplies[allotment.supply]
-    for (monday, needed), count in stock.to_buy(allotment.sources) {
+    for (monday, needed), count in usage.to_buy(allotment.sources) {
       rows.get_or_insert(monday, []).push([
         bags(count),
         "{supply.name} ({kg(supply.bag)})",
@@ -229,7 +230,7 @@ fn left_over_rows(farm: Farm, plan: Plan) -> Map<Day, Rows> {
   var rows = Map<Day, Rows>()
   for allotment in plan.allotments {
     supply = farm.supplies[allotment.supply]
-    for (day, bag) in stock.left_over(supply, allotment.sources) {
+    for (day, bag) in usage.left_over(supply, allotment.sources) {
       (some(opened), some(first_bad_day)) = (bag.opened, stock.spoils_on(supply, bag))
         else panic("what's left over is in an opened bag, which doesn't keep forever")
       dates = "opened {date(opened)}, good through {date(first_bad_day - 1)}"

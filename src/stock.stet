@@ -16,11 +16,11 @@ pub data Purchase { day: Monday, bags: Bags }
 // leaves in the last bag that it opens.
 pub data Source { batch: Batch, grams: Grams, draws: List<Draw>, purchase: Purchase?, rest: Lot? }
 
-spec fn lots_of(supply: Supply, sources: [Source]) -> [Lot] {
+pub spec fn lots_of(supply: Supply, sources: [Source]) -> [Lot] {
   supply.lots + sources.filter_map(source => source.rest)
 }
 
-spec fn drawn(draws: [Draw], lot: Int) -> Int {
+pub spec fn drawn(draws: [Draw], lot: Int) -> Int {
   draws.sum(draw => if draw.lot == lot { draw.amount } else { 0 })
 }
 
@@ -373,116 +373,4 @@ pub fn allot(farm: Farm, id: SupplyId, today: Monday, batches: [Batch]) -> List<
   }
 
   sources
-}
-
-// Returns the supply's lots, and then the rests that these batches leave in the bags they open.
-pub fn all_lots(supply: Supply, sources: [Source]) -> List<Lot> {
-  claim result == lots_of(supply, sources)
-
-  supply.lots + sources.filter_map(source => source.rest)
-}
-
-spec fn bought_for(source: Source, ordered: Int, needed: Int) -> Int {
-  purchase = source.purchase else return 0
-  if purchase.day == ordered and source.batch.day == needed { purchase.bags } else { 0 }
-}
-
-// Adds up the purchases, by the Monday that they're ordered on and the day that they're for.
-pub fn to_buy(sources: [Source]) -> Map<(Monday, Day), Int> {
-  claim every ordered: Monday, needed: Day {
-    (result.get((ordered, needed)) else 0)
-      == sources.sum(source => bought_for(source, ordered, needed))
-  }
-
-  var totals = Map<(Monday, Day), Int>()
-  for source in sources {
-    if source.purchase is some(purchase) {
-      totals.get_or_insert((purchase.day, source.batch.day), 0) += purchase.bags
-    }
-  }
-
-  totals
-}
-
-// Returns the amount that no batch takes, for each of `all_lots`.
-pub fn unused(supply: Supply, sources: [Source]) -> List<Int> {
-  claim result.size == lots_of(supply, sources).size
-  claim every index, lot in lots_of(supply, sources) {
-    result[index] == lot.amount - sources.sum(source => drawn(source.draws, index))
-  }
-
-  var left: List<Int> = all_lots(supply, sources).map(lot => lot.amount)
-  for source in sources {
-    for draw in source.draws { left[draw.lot] -= draw.amount }
-  }
-
-  left
-}
-
-// Returns each bag that a day's batches draw on and don't empty, with that day and what's left in
-// it that evening. Only a supply that keeps has any.
-pub fn left_over(supply: Supply, sources: [Source]) -> List<(Day, Lot)> {
-  var lots = copy supply.lots, bags = List<(Day, Lot)>()
-  for days_sources in sources.chunks_by(source => source.batch.day) {
-    var used = Set<Size>()
-    for source in days_sources {
-      for draw in source.draws {
-        lots[draw.lot].amount -= draw.amount
-        if lots[draw.lot].opened is not none { used.add(draw.lot) }
-      }
-
-      if source.rest is some(rest) {
-        used.add(lots.size)
-        lots.push(rest)
-      }
-    }
-
-    for lot in used {
-      if lots[lot].amount > 0 { bags.push((days_sources[0].batch.day, lots[lot])) }
-    }
-  }
-
-  bags
-}
-
-spec fn bought_ahead(source: Source, day: Int) -> Int {
-  purchase = source.purchase else return 0
-  if purchase.day == day and source.batch.day > day { purchase.bags } else { 0 }
-}
-
-// The bags that today's batches opened have joined the lots. Each has lost just what those batches
-// took, and keeps its dates. What was bought today for later batches is one more lot, which is
-// sealed and doesn't expire.
-pub spec fn is_stock_after(supply: Supply, today: Int, sources: [Source], lots: [Lot]) -> Bool {
-  todays = sources.filter(source => source.batch.day == today)
-  before = lots_of(supply, todays)
-  if lots.size != before.size + 1 { return false }
-  bought = lots[before.size]
-  bought.amount == sources.sum(source => bought_ahead(source, today))
-    and bought.arrives is some(arrival)
-    and arrival == today + supply.lead_days
-    and bought.expires is none
-    and bought.opened is none
-    and every index, lot in before {
-      lots[index].amount == lot.amount - todays.sum(source => drawn(source.draws, index))
-        and lots[index] == Lot { ..lot, amount: lots[index].amount }
-    }
-}
-
-// Returns the supply's stock once today's sheet has been followed.
-pub fn lots_after(supply: Supply, today: Monday, sources: [Source]) -> List<Lot> {
-  claim is_stock_after(supply, today, sources, result)
-
-  todays = sources.filter(source => source.batch.day == today)
-  left = unused(supply, todays)
-  var lots = all_lots(supply, todays), bought = 0
-  for index, edit lot in lots { lot.amount = left[index] }
-  for source in sources {
-    if source.batch.day > today and source.purchase is some(purchase) and purchase.day == today {
-      bought += purchase.bags
-    }
-  }
-
-  lots.push(Lot { line: 0, amount: bought, arrives: today + supply.lead_days })
-  lots
 }
