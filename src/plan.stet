@@ -6,6 +6,7 @@ import ./farm { Batch, CropId, Farm, SupplyId }
 import ./harvests { Delivery, Harvest, grown, is_needed, picked, promised }
 import ./reach { out_of_reach }
 import ./schedule { Obstacle }
+import ./shelf
 import ./stock { Source }
 
 pub data Plan {
@@ -131,7 +132,7 @@ proof fn sound_plan_has_sources(farm: Farm, today: Int, plan: Plan) {
 fn allot_all(farm: Farm, today: Monday, batches: [Batch]) -> List<Allotment> {
   proved require batches.sorted((a, b) => a.day < b.day)
   proved require every id: SupplyId {
-    if Int(id) < farm.supplies.size { stock.can_allot(farm, id, today, batches) }
+    if Int(id) < farm.supplies.size { shelf.can_allot(farm, id, today, batches) }
   }
 
   claim result.size == farm.supplies.size
@@ -141,7 +142,7 @@ fn allot_all(farm: Farm, today: Monday, batches: [Batch]) -> List<Allotment> {
 
   var allotments = List<Allotment>()
   for supply: SupplyId, _ in farm.supplies {
-    sources = stock.allot(farm, supply, today, batches)
+    sources = shelf.allot(farm, supply, today, batches)
       else out_of_reach("the schedule only holds blocks that there are bags for")
     allotments.push(Allotment { supply, sources })
   }

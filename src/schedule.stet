@@ -5,6 +5,7 @@ import ./calendar { Monday }
 import ./demand { Order }
 import ./farm { Batch, Blocks, Crop, CropId, Farm, Flush, SupplyId }
 import ./harvests { Harvest, Unsold, batch_yield, block_share, grown, ordered, picked }
+import ./shelf
 import ./stock
 import ./weights { Grams }
 
@@ -359,10 +360,10 @@ fn Schedule.has_bags(self, farm: Farm, id: SupplyId, extra: Batch) -> Bool {
   claim if result and is_supplied(farm, id, self, none) { is_supplied(farm, id, self, extra) }
 
   supply = farm.supplies[id]
-  if stock.buying_day(supply, @today, extra.day) is not none { return true }
+  if shelf.buying_day(supply, @today, extra.day) is not none { return true }
 
   // A supplier may be closed for years, so this skips the weeks that have no batch.
-  first_late = @mondays.find_where(monday => stock.buying_day(supply, @today, monday) is not none)
+  first_late = @mondays.find_where(monday => shelf.buying_day(supply, @today, monday) is not none)
   var early = List<Batch>(), mondays = copy @mondays[..(first_late else @mondays.size)]
   add_monday(edit mondays, extra.day)
   for at, monday in mondays {
@@ -383,7 +384,7 @@ fn Schedule.has_bags(self, farm: Farm, id: SupplyId, extra: Batch) -> Bool {
               or (batch.day == monday and Int(batch.crop) < Int(crop))))
       }
 
-      if stock.grams_per_block(recipe, id) == 0 { continue }
+      if shelf.grams_per_block(recipe, id) == 0 { continue }
       var blocks = @blocks.get((monday, crop)) else 0
       if (monday, crop) == (extra.day, extra.crop) { blocks += extra.blocks }
       if blocks > 0 { early.push(Batch { crop, blocks, day: monday }) }
@@ -391,7 +392,7 @@ fn Schedule.has_bags(self, farm: Farm, id: SupplyId, extra: Batch) -> Bool {
   }
 
   proof one_list_decides(farm, id, self, extra, early)
-  stock.allot(farm, id, @today, early) is not none
+  shelf.allot(farm, id, @today, early) is not none
 }
 
 // Says what stops another block from having its first flush in the week of a short order.

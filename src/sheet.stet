@@ -8,6 +8,7 @@ import ./harvests { Delivery, Harvest }
 import ./plan { Plan, Shortage }
 import ./reach { out_of_reach }
 import ./risk { Risk }
+import ./shelf_life { spoils_on }
 import ./stock { Source }
 import ./usage
 import ./waits
@@ -137,7 +138,7 @@ fn expiry_notes(farm: Farm, plan: Plan, until: Day) -> List<Text> {
     supply = farm.supplies[allotment.supply]
     unused = usage.unused(supply, allotment.sources)
     for index, lot in supply.lots {
-      if unused[index] > 0 and stock.spoils_on(supply, lot) is some(expiry) and expiry <= until {
+      if unused[index] > 0 and spoils_on(supply, lot) is some(expiry) and expiry <= until {
         amount = if lot.opened is none { bags(unused[index]) } else { kg(unused[index]) }
         notes.push(
           "Unused at expiry on {date(expiry)}: {amount} of {supply.name} (line {lot.line})."
@@ -231,7 +232,7 @@ fn left_over_rows(farm: Farm, plan: Plan) -> Map<Day, Rows> {
   for allotment in plan.allotments {
     supply = farm.supplies[allotment.supply]
     for (day, bag) in usage.left_over(supply, allotment.sources) {
-      (some(opened), some(first_bad_day)) = (bag.opened, stock.spoils_on(supply, bag))
+      (some(opened), some(first_bad_day)) = (bag.opened, spoils_on(supply, bag))
         else panic("what's left over is in an opened bag, which doesn't keep forever")
       dates = "opened {date(opened)}, good through {date(first_bad_day - 1)}"
       rows.get_or_insert(day, []).push([supply.name, kg(bag.amount), dates])

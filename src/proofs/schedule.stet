@@ -34,7 +34,7 @@ spec fn lists(
   batches: [Batch],
 ) -> Bool {
   is_in_order(batches) and every batch: Batch {
-    if stock.needs_stock(farm, id, schedule.today, batch) {
+    if shelf.needs_stock(farm, id, schedule.today, batch) {
       batches.has(batch) == is_planned(schedule.blocks, extra, batch)
     }
   }
@@ -45,7 +45,7 @@ spec fn is_supplied(farm: Farm, id: SupplyId, schedule: Schedule, extra: Batch?)
   opaque
   every batches: List<Batch> {
     if lists(farm, id, schedule, extra, batches) {
-      stock.can_allot(farm, id, schedule.today, batches)
+      shelf.can_allot(farm, id, schedule.today, batches)
     }
   }
 }
@@ -65,18 +65,18 @@ proof fn lists_agree(
   b: [Batch],
 ) {
   require lists(farm, id, schedule, extra, a), lists(farm, id, schedule, extra, b)
-  claim stock.can_allot(farm, id, schedule.today, a) == stock.can_allot(farm, id, schedule.today, b)
+  claim shelf.can_allot(farm, id, schedule.today, a) == shelf.can_allot(farm, id, schedule.today, b)
 
   today = schedule.today
   same_members_sorted(
-    a.filter(batch => stock.needs_stock(farm, id, today, batch)),
-    b.filter(batch => stock.needs_stock(farm, id, today, batch)),
+    a.filter(batch => shelf.needs_stock(farm, id, today, batch)),
+    b.filter(batch => shelf.needs_stock(farm, id, today, batch)),
     (x, y) => comes_before(x, y),
   )
 
   // Each list has its bags just if its early batches do, and those are the same in both.
-  stock.only_early_batches_can_lack(farm, id, today, a)
-  stock.only_early_batches_can_lack(farm, id, today, b)
+  shelf.only_early_batches_can_lack(farm, id, today, a)
+  shelf.only_early_batches_can_lack(farm, id, today, b)
 }
 
 proof fn one_list_decides(
@@ -87,14 +87,14 @@ proof fn one_list_decides(
   batches: [Batch],
 ) {
   require lists(farm, id, schedule, extra, batches)
-  claim if stock.can_allot(farm, id, schedule.today, batches) {
+  claim if shelf.can_allot(farm, id, schedule.today, batches) {
     is_supplied(farm, id, schedule, extra)
   }
 
   prove every other: List<Batch> {
     if lists(farm, id, schedule, extra, other) {
-      stock.can_allot(farm, id, schedule.today, other)
-        == stock.can_allot(farm, id, schedule.today, batches)
+      shelf.can_allot(farm, id, schedule.today, other)
+        == shelf.can_allot(farm, id, schedule.today, batches)
     }
   } by {
     lists_agree(farm, id, schedule, extra, batches, other)

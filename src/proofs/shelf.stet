@@ -1,6 +1,6 @@
 // Says what a shelf holds and just when `allot` finds the bags, and shows that only some of the
 // batches decide that.
-part of stock
+part of shelf
 
 import time
 
@@ -228,18 +228,4 @@ pub proof fn only_early_batches_can_lack(farm: Farm, id: SupplyId, today: Int, b
   if farm.supplies.get(Int(id)) is some(supply) {
     early_ones_decide(farm, id, today, in_turn(supply), batches)
   }
-}
-
-pub proof fn finds_a_source(
-  farm: Farm,
-  id: SupplyId,
-  today: Int,
-  batches: [Batch],
-  sources: [Source],
-  batch: Batch,
-) {
-  require is_sound(farm, id, today, batches, sources), batches.has(batch)
-  require farm.crops.get(Int(batch.crop)) is some(crop)
-    and (id == crop.spawn.supply or id == crop.substrate.supply)
-  claim any source in sources { source.batch == batch }
 }
