@@ -2,7 +2,7 @@
 import ./calendar { Monday }
 import ./farm { Farm, Growing, Lot, Supply }
 import ./plan { Plan }
-import ./stock { Source, drawn, lots_of }
+import ./stock { Source, buys_in_time, drawn, lots_of }
 import ./usage
 
 spec fn bought_ahead(source: Source, day: Int) -> Int {
@@ -10,19 +10,21 @@ spec fn bought_ahead(source: Source, day: Int) -> Int {
   if purchase.day == day and source.batch.day > day { purchase.bags } else { 0 }
 }
 
+// What was bought today for later batches is sealed, comes after the lead time and doesn't expire.
+spec fn is_on_order(supply: Supply, today: Int, sources: [Source], lot: Lot) -> Bool {
+  lot.amount == sources.sum(source => bought_ahead(source, today))
+    and (lot.amount == 0 or (lot.arrives is some(arrival) and arrival == today + supply.lead_days))
+    and lot.expires is none
+    and lot.opened is none
+}
+
 // The bags that today's batches opened have joined the lots. Each has lost just what those batches
-// took, and keeps its dates. What was bought today for later batches is one more lot, which is
-// sealed and doesn't expire.
+// took, and keeps its dates. What's on order is one more lot.
 spec fn is_stock_after(supply: Supply, today: Int, sources: [Source], lots: [Lot]) -> Bool {
   todays = sources.filter(source => source.batch.day == today)
   before = lots_of(supply, todays)
-  if lots.size != before.size + 1 { return false }
-  bought = lots[before.size]
-  bought.amount == sources.sum(source => bought_ahead(source, today))
-    and bought.arrives is some(arrival)
-    and arrival == today + supply.lead_days
-    and bought.expires is none
-    and bought.opened is none
+  lots.size == before.size + 1
+    and is_on_order(supply, today, sources, lots[before.size])
     and every index, lot in before {
       lots[index].amount == lot.amount - todays.sum(source => drawn(source.draws, index))
         and lots[index] == Lot { ..lot, amount: lots[index].amount }
@@ -31,25 +33,41 @@ spec fn is_stock_after(supply: Supply, today: Int, sources: [Source], lots: [Lot
 
 // Returns the supply's stock once today's sheet has been followed.
 fn lots_after(supply: Supply, today: Monday, sources: [Source]) -> List<Lot> {
+  proved require every source in sources { buys_in_time(supply, source, today) }
   claim is_stock_after(supply, today, sources, result)
 
   todays = sources.filter(source => source.batch.day == today)
   left = usage.unused(supply, todays)
-  var lots = usage.all_lots(supply, todays), bought = 0
+  var lots = usage.all_lots(supply, todays)
   for index, edit lot in lots { lot.amount = left[index] }
+  lots.push(on_order(today, sources))
+  lots
+}
+
+// Returns the bags that are bought today for later batches, which all come together.
+fn on_order(today: Monday, sources: [Source]) -> Lot {
+  claim result.amount == sources.sum(source => bought_ahead(source, today))
+  claim result.expires is none and result.opened is none
+  claim result.amount == 0 or any source in sources {
+    source.purchase is some(purchase)
+      and purchase.day == today
+      and result.arrives == purchase.arrives
+  }
+
+  var bought = Lot { line: 0, amount: 0 }
   for source in sources {
     if source.batch.day > today and source.purchase is some(purchase) and purchase.day == today {
-      bought += purchase.bags
+      bought.amount += purchase.bags
+      bought.arrives = purchase.arrives
     }
   }
 
-  lots.push(Lot { line: 0, amount: bought, arrives: today + supply.lead_days })
-  lots
+  bought
 }
 
 // The farm once today's sheet has been followed. What's new has line 0, since it isn't in the file.
 pub fn after_first_sheet(farm: Farm, today: Monday, planned: Plan) -> Farm {
-  proved require planned.has_each_supply(farm)
+  proved require planned.has_each_supply(farm) and planned.follows_stock_rules(farm, today)
   claim result.growing.map(each => each.batch)
     == farm.growing.map(each => each.batch) + planned.batches.filter(batch => batch.day == today)
   claim result.crops == farm.crops and result.supplies.size == farm.supplies.size

@@ -40,6 +40,12 @@ pub spec fn Plan.has_each_supply(self, farm: Farm) -> Bool {
     and every index, each in @allotments { Int(each.supply) == index }
 }
 
+pub spec fn Plan.follows_stock_rules(self, farm: Farm, today: Int) -> Bool {
+  every each in @allotments {
+    stock.is_sound(farm, each.supply, today, @batches, each.sources)
+  }
+}
+
 pub fn make(farm: Farm, today: Monday, orders: [Order]) -> Plan {
   // Every gram of every order is covered or short, and every short order is listed as such.
   claim result.deliveries.map(delivery => delivery.order) == orders

@@ -29,7 +29,7 @@ spec fn marks_only_losses(risks: [Risk], promises: [Delivery], next: [Delivery])
 
 // Returns the risks in the order of the plan's deliveries.
 pub fn find(farm: Farm, today: Monday, planned: Plan) -> List<Risk> {
-  proved require planned.has_each_supply(farm)
+  proved require planned.has_each_supply(farm) and planned.follows_stock_rules(farm, today)
 
   // Next Monday's plan has all the later orders, and just those that it sends less are at risk.
   claim any plan.make(next_farm, monday, _) returned next_plan {

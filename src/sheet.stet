@@ -25,9 +25,7 @@ pub fn render(farm: Farm, demand: Demand, plan: Plan, risks: [Risk], max_weeks: 
 
   // Anything that it started or bought before the first sheet would never be printed.
   proved require every batch in plan.batches { batch.day >= demand.today }
-  proved require every each in plan.allotments {
-    stock.is_sound(farm, each.supply, demand.today, plan.batches, each.sources)
-  }
+  proved require plan.follows_stock_rules(farm, demand.today)
 
   weeks = demand.calendar.weeks_holding(demand.today, last_day(demand, plan))
   var text = "Buying plan from {title(weeks[0])}\n\n{summary(farm, demand, plan, risks)}"
@@ -156,12 +154,12 @@ fn purchase_rows(farm: Farm, plan: Plan) -> Map<Monday, Rows> {
   var rows = Map<Monday, Rows>()
   for allotment in plan.allotments {
     supply = farm.supplies[allotment.supply]
-    for (monday, needed), count in usage.to_buy(allotment.sources) {
-      rows.get_or_insert(monday, []).push([
+    for consignment, count in usage.to_buy(allotment.sources) {
+      rows.get_or_insert(consignment.ordered, []).push([
         bags(count),
         "{supply.name} ({kg(supply.bag)})",
         "from {supply.supplier}",
-        "arrives {date(monday + supply.lead_days)}, for {date(needed)}",
+        "arrives {date(consignment.arrives)}, for {date(consignment.needed)}",
       ])
     }
   }

@@ -151,7 +151,8 @@ fn Shelf.serve(edit self, supply: Supply, today: Monday, batch: Batch, grams: Gr
   var purchase: Purchase? = none, spare = -missing
   if missing > 0 {
     bags = missing.ceil_div(supply.bag)
-    purchase = Purchase { day: try buying_day(supply, today, batch.day), bags }
+    day = try buying_day(supply, today, batch.day)
+    purchase = Purchase { day, arrives: day + supply.lead_days, bags }
     spare += bags * supply.bag
   }
 

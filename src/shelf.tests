@@ -19,13 +19,13 @@ fn draws_for(stock: Str, starts: [(Int, Str)], setup: Str = recipes) -> List<Lis
 test "a purchase is rounded up to whole bags, and made on the last Monday that will do" {
   (blocks, bags) = each((1, 1), (4, 1), (5, 2))
   expect spawn_for("", [(blocks, "2027-01-25")]) is some([source])
-    and source.purchase == Purchase { day: day("2027-01-11"), bags }
+    and source.purchase == Purchase { day: day("2027-01-11"), arrives: day("2027-01-21"), bags }
 }
 
 test "nothing is bought last week" {
   expect spawn_for("", [(1, "2027-01-11")]) is none
   expect spawn_for("", [(1, "2027-01-18")]) is some([source])
-    and source.purchase == Purchase { day: day("2027-01-04"), bags: 1 }
+    and source.purchase == Purchase { day: day("2027-01-04"), arrives: day("2027-01-14"), bags: 1 }
 }
 
 test "spawn counts until the day before it expires" {
@@ -54,7 +54,7 @@ test "only what stock can't cover is bought" {
   expect spawn_for("oyster spawn | 2 bags | expires 2027-06-01", [(20, "2027-02-01")])
       is some([source])
     and source.draws == [Draw { lot: 0, amount: 2 }]
-    and source.purchase == Purchase { day: day("2027-01-18"), bags: 3 }
+    and source.purchase == Purchase { day: day("2027-01-18"), arrives: day("2027-01-28"), bags: 3 }
 }
 
 fn keeping(days: Int) -> Text {
@@ -91,7 +91,7 @@ test "the rest of a bought bag doesn't expire, and only what's still missing is 
       is some([first, second])
     and first.rest == Lot { line: 0, amount: 750, opened: day("2027-01-18") }
     and second.draws == [Draw { lot: 1, amount: 750 }]
-    and second.purchase == Purchase { day: day("2027-01-11"), bags: 1 }
+    and second.purchase == Purchase { day: day("2027-01-11"), arrives: day("2027-01-21"), bags: 1 }
     and second.rest is none
 }
 

@@ -1,6 +1,6 @@
 // Says where a batch gets a supply, and states the rules that this has to follow. The code in
 // shelf.stet finds the bags, and is proved against these rules.
-import ./calendar { Monday }
+import ./calendar { Day, Monday }
 import ./farm { Amount, Bags, Batch, Farm, Lot, Supply, SupplyId }
 import ./weights { Grams }
 
@@ -9,7 +9,7 @@ import ./weights { Grams }
 pub data Draw { lot: Size, amount: Amount }
 
 // `day` is when it's ordered.
-pub data Purchase { day: Monday, bags: Bags }
+pub data Purchase { day: Monday, arrives: Day, bags: Bags }
 
 // Where one batch gets one supply, in the order used. If the supply keeps, `rest` is what the batch
 // leaves in the last bag that it opens.
@@ -59,10 +59,10 @@ pub spec fn can_arrive(supply: Supply, today: Int, day: Int) -> Bool {
 // open then, and closed on every later Monday that would do.
 pub spec fn buys_in_time(supply: Supply, source: Source, today: Int) -> Bool {
   if source.purchase is some(purchase) {
-    arrival = purchase.day + supply.lead_days
     purchase.bags > 0
       and today <= purchase.day
-      and arrival <= source.batch.day
+      and purchase.arrives == purchase.day + supply.lead_days
+      and purchase.arrives <= source.batch.day
       and not supply.closed.has(purchase.day)
       and not can_arrive(supply, purchase.day + 7, source.batch.day)
   } else {

@@ -10,22 +10,33 @@ pub fn all_lots(supply: Supply, sources: [Source]) -> List<Lot> {
   supply.lots + sources.filter_map(source => source.rest)
 }
 
-spec fn bought_for(source: Source, ordered: Int, needed: Int) -> Int {
+// The bags of one row under Buy, which come together and are for the batches of one day.
+pub data Consignment { ordered: Monday, arrives: Day, needed: Day }
+
+spec fn bought_for(source: Source, consignment: Consignment) -> Int {
   purchase = source.purchase else return 0
-  if purchase.day == ordered and source.batch.day == needed { purchase.bags } else { 0 }
+  is_in_it = purchase.day == consignment.ordered
+    and purchase.arrives == consignment.arrives
+    and source.batch.day == consignment.needed
+  if is_in_it { purchase.bags } else { 0 }
 }
 
-// Adds up the purchases, by the Monday that they're ordered on and the day that they're for.
-pub fn to_buy(sources: [Source]) -> Map<(Monday, Day), Int> {
-  claim every ordered: Monday, needed: Day {
-    (result.get((ordered, needed)) else 0)
-      == sources.sum(source => bought_for(source, ordered, needed))
+// Adds up the bags to buy in each consignment.
+pub fn to_buy(sources: [Source]) -> Map<Consignment, Int> {
+  claim every each: Consignment {
+    (result.get(each) else 0) == sources.sum(source => bought_for(source, each))
   }
 
-  var totals = Map<(Monday, Day), Int>()
+  var totals = Map<Consignment, Int>()
   for source in sources {
     if source.purchase is some(purchase) {
-      totals.get_or_insert((purchase.day, source.batch.day), 0) += purchase.bags
+      consignment = Consignment {
+        ordered: purchase.day,
+        arrives: purchase.arrives,
+        needed: source.batch.day,
+      }
+
+      totals.get_or_insert(consignment, 0) += purchase.bags
     }
   }
 

@@ -12,27 +12,27 @@ pub data Wait { arrives: Day, needed: Day }
 pub fn Wait.days(self) -> Int { @needed - @arrives }
 
 // The days from when the batch's bought bags arrive until its inoculation, or 0 if it buys none.
-spec fn days_waited(supply: Supply, source: Source) -> Int {
+spec fn days_waited(source: Source) -> Int {
   purchase = source.purchase else return 0
-  source.batch.day - purchase.day - supply.lead_days
+  source.batch.day - purchase.arrives
 }
 
 // Returns the supply's longest wait, if that calls for a warning.
 pub fn find_long(supply: Supply, sources: [Source]) -> Wait? {
   claim (result is not none)
-    == (supply.kind is :spawn and any source in sources { days_waited(supply, source) > 28 })
+    == (supply.kind is :spawn and any source in sources { days_waited(source) > 28 })
 
   // It's a real one. No other is longer, or as long and earlier.
   claim if result is some(wait) {
     any source in sources {
-      source.batch.day == wait.needed and days_waited(supply, source) == wait.days()
+      source.batch.day == wait.needed and days_waited(source) == wait.days()
     }
   }
 
   claim if result is some(wait) {
     every source in sources {
-      days_waited(supply, source) < wait.days()
-        or (days_waited(supply, source) == wait.days() and source.batch.day >= wait.needed)
+      days_waited(source) < wait.days()
+        or (days_waited(source) == wait.days() and source.batch.day >= wait.needed)
     }
   }
 
@@ -40,7 +40,7 @@ pub fn find_long(supply: Supply, sources: [Source]) -> Wait? {
   sources
     .filter_map(source => {
       purchase = try source.purchase
-      Wait { arrives: purchase.day + supply.lead_days, needed: source.batch.day }
+      Wait { arrives: purchase.arrives, needed: source.batch.day }
     })
     .filter(wait => wait.days() > max_quiet_days)
     .min_by(wait => (-wait.days(), wait.needed))
