@@ -33,9 +33,9 @@ pub data Supply {
 }
 
 // Sealed bags that are on hand, or that are already ordered if `arrives` is given. If `opened` is
-// given, it's what's left in one bag. `line` is 0 for a lot that isn't in the file.
+// given, it's what's left in one bag. `line` is none for a lot that isn't in the file.
 pub data Lot {
-  line: Int,
+  line: Int? = none,
   amount: Amount,
   expires: Day? = none,
   arrives: Day? = none,
@@ -66,7 +66,8 @@ pub spec fn Farm.has_recipe(self, id: CropId) -> Bool {
 pub data Batch { crop: CropId, blocks: Blocks, day: Day }
 pub type Blocks = Int where it >= 0
 
-pub data Growing { line: Int, batch: Batch }
+// `line` is none for a batch that isn't in the file.
+pub data Growing { line: Int? = none, batch: Batch }
 
 // A row of [orders], which asks for the same weight in each week from `first` to `last`.
 pub data Booking {

@@ -38,8 +38,9 @@ fn load_calendar(farm: Farm, first_week: WeekNumber) -> Calendar {
 
 // A batch that starts after the first week would need bags that the plan hasn't set aside.
 fn refuse_late_batch(farm: Farm, first_week: WeekNumber, today: Monday) {
-  if farm.growing.first_where(growing => growing.batch.day >= today + 7) is some(late) {
-    fail Mistake { line: late.line, message: "a growing batch can't start after {first_week}" }
+  late_batches = farm.growing.filter(growing => growing.batch.day >= today + 7)
+  if late_batches.filter_map(growing => growing.line).min() is some(line) {
+    fail Mistake { line, message: "a growing batch can't start after {first_week}" }
   }
 }
 
@@ -48,7 +49,7 @@ fn refuse_late_opened_bag(farm: Farm, first_week: WeekNumber, today: Monday) {
   late_bags = farm.supplies.flat_map(
     supply => supply.lots.filter(lot => lot.opened is some(day) and day >= today + 7)
   )
-  if late_bags.map(lot => lot.line).min() is some(line) {
+  if late_bags.filter_map(lot => lot.line).min() is some(line) {
     fail Mistake { line, message: "a bag in stock can't have been opened after {first_week}" }
   }
 }

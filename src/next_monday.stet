@@ -54,7 +54,7 @@ fn on_order(today: Monday, sources: [Source]) -> Lot {
       and result.arrives == purchase.arrives
   }
 
-  var bought = Lot { line: 0, amount: 0 }
+  var bought = Lot { amount: 0 }
   for source in sources {
     if source.batch.day > today and source.purchase is some(purchase) and purchase.day == today {
       bought.amount += purchase.bags
@@ -65,7 +65,7 @@ fn on_order(today: Monday, sources: [Source]) -> Lot {
   bought
 }
 
-// The farm once today's sheet has been followed. What's new has line 0, since it isn't in the file.
+// The farm once today's sheet has been followed.
 pub fn after_first_sheet(farm: Farm, today: Monday, planned: Plan) -> Farm {
   proved require planned.has_each_supply(farm) and planned.follows_stock_rules(farm, today)
   claim result.growing.map(each => each.batch)
@@ -78,10 +78,7 @@ pub fn after_first_sheet(farm: Farm, today: Monday, planned: Plan) -> Farm {
   }
 
   started = planned.batches.filter(batch => batch.day == today)
-  var next = Farm {
-    ..farm,
-    growing: farm.growing + started.map(batch => Growing { line: 0, batch }),
-  }
+  var next = Farm { ..farm, growing: farm.growing + started.map(batch => Growing { batch }) }
 
   for each in planned.allotments {
     next.supplies[each.supply].lots = lots_after(farm.supplies[each.supply], today, each.sources)

@@ -79,7 +79,7 @@ fn maybe_keeping(take farm: Farm, edit rng: random.Rng) -> Farm {
     for _ in 0..rng.below(3) {
       expires: Int? = if rng.below(2) == 0 { today + rng.below(30) } else { none }
       opened = today + 6 - rng.below(14)
-      supply.lots.push(Lot { line: 0, amount: 1 + rng.below(supply.bag), expires, opened })
+      supply.lots.push(Lot { amount: 1 + rng.below(supply.bag), expires, opened })
     }
   }
 
@@ -335,7 +335,7 @@ test "nothing is bought while a good bag is left on the shelf" (seed: Int) {
 // Updates the file as the grower would, once she has followed this Monday's sheet.
 fn after_first_monday(take farm: Farm, plan: Plan) -> Farm {
   for batch in plan.batches.filter(each => each.day == today) {
-    farm.growing.push(Growing { line: 0, batch })
+    farm.growing.push(Growing { batch })
   }
 
   for allotment in plan.allotments {
@@ -345,7 +345,7 @@ fn after_first_monday(take farm: Farm, plan: Plan) -> Farm {
         for draw in source.draws { supply.lots[draw.lot].amount -= draw.amount }
         if source.rest is some(rest) { supply.lots.push(rest) }
       } else if source.purchase is some(purchase) and purchase.day == today {
-        supply.lots.push(Lot { line: 0, amount: purchase.bags, arrives: today + supply.lead_days })
+        supply.lots.push(Lot { amount: purchase.bags, arrives: today + supply.lead_days })
       }
     }
   }

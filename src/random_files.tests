@@ -44,7 +44,7 @@ fn FarmFile.add_supply(edit self, edit rng: random.Rng, name: Str, kind: Kind, m
   _ = @add_line("[stock]")
   var lots = List<Lot>()
   for _ in 0..rng.below(if keeps_days is none { 4 } else { 7 }) {
-    var lot = Lot { line: 0, amount: rng.below(4) }
+    var lot = Lot { amount: rng.below(4) }
     var row = "{name} | {lot.amount} bags"
     if kind is :spawn or rng.below(2) == 0 { lot.expires = @today - 7 + days_up_to(edit rng, 12) }
     if keeps_days is not none and rng.below(2) == 0 {

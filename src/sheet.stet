@@ -138,9 +138,7 @@ fn expiry_notes(farm: Farm, plan: Plan, until: Day) -> List<Text> {
     for index, lot in supply.lots {
       if unused[index] > 0 and spoils_on(supply, lot) is some(expiry) and expiry <= until {
         amount = if lot.opened is none { bags(unused[index]) } else { kg(unused[index]) }
-        notes.push(
-          "Unused at expiry on {date(expiry)}: {amount} of {supply.name} (line {lot.line})."
-        )
+        notes.push("Unused at expiry on {date(expiry)}: {amount} of {supply.name}{line_note(lot)}.")
       }
     }
   }
@@ -210,10 +208,13 @@ fn batch_rows(farm: Farm, lots: [List<Lot>], sources: Sources, batch: Batch) -> 
   rows
 }
 
+fn line_note(lot: Lot) -> Text {
+  if lot.line is some(line) { " (line {line})" } else { "" }
+}
+
 fn origin(lot: Lot, amount: Int) -> Text {
-  opened = lot.opened else return "{bags(amount)} from stock (line {lot.line})"
-  listed = if lot.line > 0 { " (line {lot.line})" } else { "" }
-  "{kg(amount)} from the bag opened {date(opened)}{listed}"
+  opened = lot.opened else return "{bags(amount)} from stock{line_note(lot)}"
+  "{kg(amount)} from the bag opened {date(opened)}{line_note(lot)}"
 }
 
 fn origins(lots: [Lot], source: Source) -> Text {

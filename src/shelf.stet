@@ -161,7 +161,7 @@ fn Shelf.serve(edit self, supply: Supply, today: Monday, batch: Batch, grams: Gr
   }
 
   expires = if missing > 0 { none } else { @lot(supply, draws[draws.size - 1].lot).expires }
-  rest = Lot { line: 0, amount: spare, expires, opened: batch.day }
+  rest = Lot { amount: spare, expires, opened: batch.day }
   @put_back(supply, rest)
   Source { batch, grams, draws, purchase, rest }
 }

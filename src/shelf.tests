@@ -89,7 +89,7 @@ test "the rest of a bought bag doesn't expire, and only what's still missing is 
   stock = "oyster spawn | 1 bag | expires 2027-01-19"
   expect spawn_for(stock, [(5, "2027-01-18"), (7, "2027-01-25")], keeping(7))
       is some([first, second])
-    and first.rest == Lot { line: 0, amount: 750, opened: day("2027-01-18") }
+    and first.rest == Lot { amount: 750, opened: day("2027-01-18") }
     and second.draws == [Draw { lot: 1, amount: 750 }]
     and second.purchase == Purchase { day: day("2027-01-11"), arrives: day("2027-01-21"), bags: 1 }
     and second.rest is none
@@ -148,7 +148,7 @@ test "if any way of opening the bags would serve the batches, taking them in tur
   id = SupplyId.at(farm.supplies, 0)
   farm.supplies[id].keeps_days = 7 * rng.below(3) + rng.below(2)
   for _ in 0..3 + rng.below(2) {
-    var lot = Lot { line: 0, amount: 1, expires: today + 1 + rng.below(50) }
+    var lot = Lot { amount: 1, expires: today + 1 + rng.below(50) }
     match rng.below(4) {
       0 => lot = Lot { ..lot, amount: 250 * (1 + rng.below(4)), opened: today + 6 - rng.below(14) }
       1 => lot.arrives = today + rng.below(22)

@@ -153,7 +153,7 @@ spec fn after_serving(supply: Supply, today: Int, before: Tally, day: Day, grams
   if not 0 < spare < supply.bag or supply.keeps_days is none { return tally }
   opened = time.DayNumber.of(day) else return tally
   expires = if end.missing <= 0 and end.last is some(at) { lots.get(at)?.expires } else { none }
-  with_rest(supply, tally, Lot { line: 0, amount: spare, expires, opened })
+  with_rest(supply, tally, Lot { amount: spare, expires, opened })
 }
 
 // The tally after these batches, or none if one lacks bags that can't be bought in time.
