@@ -170,23 +170,28 @@ data Pile {
   last_used: Day? = none,
 }
 
+fn day_before(expiry: Day?) -> Day { expiry.map(day => day - 1) else Int.max_value() }
+
 fn stock_piles(supply: Supply) -> List<Pile> {
-  supply.lots.map(lot => {
-    var pile = Pile {
+  supply.lots.map(lot => match lot {
+    :sealed(sealed) => Pile {
       supply: supply.name,
-      amount: lot.amount,
-      good_from: lot.arrives else Int.min_value(),
-      good_until: lot.expires.map(expiry => expiry - 1) else Int.max_value(),
-      line: lot.line,
+      amount: sealed.bags,
+      good_from: sealed.arrives else Int.min_value(),
+      good_until: day_before(sealed.expires),
+      line: sealed.line,
     }
-
-    if lot.opened is some(opened) and supply.keeps_days is some(keeps) {
-      pile.opened = opened
-      pile.good_from = opened
-      pile.good_until = min(pile.good_until, opened + keeps)
+    :opened(bag) => {
+      keeps = supply.keeps_days else panic("only a supply that keeps has opened bags")
+      Pile {
+        supply: supply.name,
+        amount: bag.grams,
+        good_from: bag.opened,
+        good_until: min(day_before(bag.expires), bag.opened + keeps),
+        line: bag.line,
+        opened: bag.opened,
+      }
     }
-
-    pile
   })
 }
 

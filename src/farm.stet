@@ -2,11 +2,14 @@
 import time { DayNumber }
 import ./calendar { Calendar, Day, Monday, OffCalendar, WeekNumber }
 import ./closures { Closures }
-import ./weights { Weight }
+import ./weights { Grams, Weight }
 
 // These limits are far beyond any farm's. A larger number is a slip of the keyboard.
 pub type Days = Int where 0 <= it <= 3650
 pub type Count = Int where 0 <= it <= 1_000_000
+
+// The file's first line is number 1.
+pub type Line = Int where it >= 1
 
 pub data Farm {
   supplies: List<Supply> = [],
@@ -32,21 +35,47 @@ pub data Supply {
   closed: Closures = Closures.of([]),  // These are its supplier's.
 }
 
-// Sealed bags that are on hand, or that are already ordered if `arrives` is given. If `opened` is
-// given, it's what's left in one bag. `line` is none for a lot that isn't in the file.
-pub data Lot {
-  line: Int? = none,
-  amount: Amount,
-  expires: Day? = none,
-  arrives: Day? = none,
-  opened: DayNumber? = none,
-}
+// Some of a supply's stock. Its `line` is none if it isn't in the file.
+pub type Lot = sealed(SealedBags) | opened(OpenedBag)
 
-// A sealed lot is counted in bags, and an opened one in grams.
-pub type Amount = Int where it >= 0
+// Bags that are on hand, or that are already ordered if `arrives` is given.
+pub data SealedBags { line: Line? = none, bags: Bags, expires: Day? = none, arrives: Day? = none }
+
+// One bag, with the grams that are left in it.
+pub data OpenedBag { line: Line? = none, grams: Grams, expires: Day? = none, opened: DayNumber }
 
 // A purchase can be of more bags than a row of the file may have.
 pub type Bags = Int where it >= 0
+
+pub fn Lot.line(self) -> Line? {
+  match self {
+    :sealed(sealed) => sealed.line
+    :opened(bag) => bag.line
+  }
+}
+
+pub fn Lot.expires(self) -> Day? {
+  match self {
+    :sealed(sealed) => sealed.expires
+    :opened(bag) => bag.expires
+  }
+}
+
+pub fn Lot.grams(self, full_bag: Weight) -> Grams {
+  match self {
+    :sealed(sealed) => sealed.bags * full_bag
+    :opened(bag) => bag.grams
+  }
+}
+
+pub fn Lot.remove(edit self, full_bag: Weight, grams: Grams) {
+  require self is :opened(_) or grams % full_bag == 0  // A sealed bag is taken whole.
+
+  match edit self {
+    :sealed(sealed) => sealed.bags -= grams / full_bag
+    :opened(bag) => bag.grams -= grams
+  }
+}
 
 // A crop is grown in blocks, which are all made to one recipe.
 pub data Crop { name: Text, spawn: Ingredient, substrate: Ingredient, flushes: Flushes }
@@ -67,7 +96,7 @@ pub data Batch { crop: CropId, blocks: Blocks, day: Day }
 pub type Blocks = Int where it >= 0
 
 // `line` is none for a batch that isn't in the file.
-pub data Growing { line: Int? = none, batch: Batch }
+pub data Growing { line: Line? = none, batch: Batch }
 
 // A row of [orders], which asks for the same weight in each week from `first` to `last`.
 pub data Booking {

@@ -1,10 +1,10 @@
 // Reads the farm file. README.md describes its format.
 import unicode
-import ./calendar { Calendar, Monday, WeekNumber }
+import ./calendar { Calendar, Day, Monday, WeekNumber }
 import ./closures { Closures, Span }
 import ./farm {
-  Amount, Batch, Booking, Crop, CropId, Days, Farm, Flush, Flushes, Growing, Ingredient, Kind, Lot,
-  Supply, SupplyId, named_monday,
+  Bags, Batch, Booking, Crop, CropId, Days, Farm, Flush, Flushes, Growing, Ingredient, Kind, Lot,
+  Mistake, OpenedBag, SealedBags, Supply, SupplyId, named_monday,
 }
 import ./iso_weeks { Year }
 import ./rows { Row }
@@ -90,47 +90,72 @@ fn parse_keeps(row: Row, cell: Str) -> Days {
 
 fn add_lot(edit farm: Farm, row: Row) {
   id = find_supply(farm, row, row.cells[0])
-  is_weight = weights.parse(row.cells[1]) is not none
-  is_opened = row.cells[2..].any(cell => cell.starts_with("opened "))
-  if is_weight and not is_opened {
-    fail row.mistake(
-      "a weight is for an opened bag, which needs its date, as in | opened 2027-01-04"
-    )
-  }
-
-  amount: Amount = if is_opened { row.weight(row.cells[1]) } else { row.count("bag", row.cells[1]) }
-  var lot = Lot { line: row.line, amount }
-  for cell in row.cells[2..] {
-    match cell.cut(' ') {
-      ("expires", some(date)) if lot.expires is none => lot.expires = row.date(date.trim())
-      ("arrives", some(date)) if lot.arrives is none => lot.arrives = row.date(date.trim())
-      ("opened", some(date)) if lot.opened is none => lot.opened = row.date(date.trim())
-      else =>
-        fail row.expected("expires DATE, arrives DATE or opened DATE, at most once each", cell)
-    }
-  }
-
   edit supply = farm.supplies[id]
-  if is_opened { check_opened_bag(supply, lot, row) }
-  if supply.kind is :spawn and lot.expires is none {
+  lot = parse_lot(supply, row)
+  if supply.kind is :spawn and lot.expires() is none {
     fail row.mistake("spawn needs its expiry date, as in | expires 2027-02-01")
   }
 
   supply.lots.push(lot)
 }
 
-fn check_opened_bag(supply: Supply, lot: Lot, row: Row) {
+// The row is for an opened bag if it has the day that it was opened.
+fn parse_lot(supply: Supply, row: Row) -> Lot {
+  LotDates { expires, arrives, opened } = parse_lot_dates(row) catch Mistake(mistake) {
+    refuse_wrong_amount(row)
+    fail mistake
+  }
+
+  day = opened
+    else return :sealed(SealedBags { line: row.line, bags: parse_bags(row), expires, arrives })
+
+  grams = row.weight(row.cells[1])
   if supply.keeps_days is none {
     fail row.mistake("an opened bag needs its supply's row to end as in | keeps 60 days")
   }
 
-  if lot.amount > supply.bag {
+  if grams > supply.bag {
     fail row.mistake("an opened bag can't weigh more than a full one, which is {kg(supply.bag)}")
   }
 
-  if lot.arrives is not none {
+  if arrives is not none {
     fail row.mistake("an opened bag is here already, so it can't arrive")
   }
+
+  :opened(OpenedBag { line: row.line, grams, opened: day, expires })
+}
+
+data LotDates { expires: Day? = none, arrives: Day? = none, opened: Day? = none }
+
+fn parse_lot_dates(row: Row) -> LotDates {
+  var dates = LotDates {}
+  for cell in row.cells[2..] {
+    match cell.cut(' ') {
+      ("expires", some(date)) if dates.expires is none => dates.expires = row.date(date.trim())
+      ("arrives", some(date)) if dates.arrives is none => dates.arrives = row.date(date.trim())
+      ("opened", some(date)) if dates.opened is none => dates.opened = row.date(date.trim())
+      else =>
+        fail row.expected("expires DATE, arrives DATE or opened DATE, at most once each", cell)
+    }
+  }
+
+  dates
+}
+
+fn parse_bags(row: Row) -> Bags {
+  if weights.parse(row.cells[1]) is not none {
+    fail row.mistake(
+      "a weight is for an opened bag, which needs its date, as in | opened 2027-01-04"
+    )
+  }
+
+  row.count("bag", row.cells[1])
+}
+
+// This is for a row whose dates can't be read. If its amount is wrong too, that's reported first.
+fn refuse_wrong_amount(row: Row) {
+  is_meant_as_opened = row.cells[2..].any(cell => cell.starts_with("opened "))
+  if is_meant_as_opened { _ = row.weight(row.cells[1]) } else { _ = parse_bags(row) }
 }
 
 fn add_crop(edit farm: Farm, row: Row, flush_rows: [Row]) {

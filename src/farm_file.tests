@@ -1,6 +1,5 @@
 import random
 import unicode
-import ./farm { Mistake }
 import ./helpers { day, line_breaks, recipes, spaces }
 import ./random_files { random_file }
 
@@ -28,9 +27,15 @@ test "stock is read, even before its supply and in another case" {
   stock =
     "[Stock]\nSawdust | 1 bag\noyster spawn | 3 bags | arrives 2027-01-08 | expires 2027-03-01\n"
   farm = parse(stock + recipes)
-  expect farm.supplies[2].lots == [Lot { line: 2, amount: 1 }]
-  expect farm.supplies[0].lots
-    == [Lot { line: 3, amount: 3, expires: day("2027-03-01"), arrives: day("2027-01-08") }]
+  expect farm.supplies[2].lots == [Lot.sealed(SealedBags { line: 2, bags: 1 })]
+  expect farm.supplies[0].lots == [
+    Lot.sealed(SealedBags {
+      line: 3,
+      bags: 3,
+      expires: day("2027-03-01"),
+      arrives: day("2027-01-08"),
+    }),
+  ]
 }
 
 const keeping = recipes
@@ -41,9 +46,16 @@ test "an opened bag is read, with its dates in either order" {
   dates = each("opened 2027-01-04 | expires 2027-03-01", "expires 2027-03-01 | opened 2027-01-04")
   farm =
     parse("{keeping}[stock]\noyster spawn | 400 g | {dates}\nsawdust | 10 kg | opened 2026-12-21")
-  expect farm.supplies[0].lots
-    == [Lot { line: 13, amount: 400, expires: day("2027-03-01"), opened: day("2027-01-04") }]
-  expect farm.supplies[2].lots == [Lot { line: 14, amount: 10_000, opened: day("2026-12-21") }]
+  expect farm.supplies[0].lots == [
+    Lot.opened(OpenedBag {
+      line: 13,
+      grams: 400,
+      expires: day("2027-03-01"),
+      opened: day("2027-01-04"),
+    }),
+  ]
+  expect farm.supplies[2].lots
+    == [Lot.opened(OpenedBag { line: 14, grams: 10_000, opened: day("2026-12-21") })]
 }
 
 test "a mistake in an opened bag is reported with its line" {

@@ -46,10 +46,12 @@ fn refuse_late_batch(farm: Farm, first_week: WeekNumber, today: Monday) {
 
 // The file can't know what will be left in a bag that's opened in a later week.
 fn refuse_late_opened_bag(farm: Farm, first_week: WeekNumber, today: Monday) {
-  late_bags = farm.supplies.flat_map(
-    supply => supply.lots.filter(lot => lot.opened is some(day) and day >= today + 7)
-  )
-  if late_bags.filter_map(lot => lot.line).min() is some(line) {
+  late_lines = farm.supplies.flat_map(supply => supply.lots.filter_map(lot => {
+    :opened(bag) = lot else return none
+    if bag.opened >= today + 7 { bag.line } else { none }
+  }))
+
+  if late_lines.min() is some(line) {
     fail Mistake { line, message: "a bag in stock can't have been opened after {first_week}" }
   }
 }

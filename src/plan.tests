@@ -2,7 +2,7 @@
 // a time. The models call none of the planner's code.
 import random
 import ./closures { Closures, Span }
-import ./farm { Crop, Flush, Growing, Ingredient, Kind, Lot, Supply }
+import ./farm { Crop, Flush, Growing, Ingredient, Kind, Lot, OpenedBag, SealedBags, Supply }
 import ./risk { Risk }
 
 const today: Monday = 20_808  // This is 2026-12-21, so the plans run through week 53.
@@ -12,10 +12,10 @@ fn random_farm(edit rng: random.Rng, max_lead_days: Size) -> Farm {
   var farm = Farm {}
   for kind in [Kind.spawn, Kind.spawn, Kind.substrate] {
     var lots = List<Lot>()
-    for line in 0..rng.below(4) {
+    for _ in 0..rng.below(4) {
       expires: Int? = if rng.below(4) > 0 { today - 2 + rng.below(30) } else { none }
       arrives: Int? = if rng.below(3) == 0 { today + rng.below(22) } else { none }
-      lots.push(Lot { line, amount: rng.below(4), expires, arrives })
+      lots.push(:sealed(SealedBags { bags: rng.below(4), expires, arrives }))
     }
 
     bag = 1 + rng.below(6)
@@ -39,10 +39,10 @@ fn random_farm(edit rng: random.Rng, max_lead_days: Size) -> Farm {
     farm.crops.push(Crop { name: "", spawn, substrate, flushes })
   }
 
-  for line in 0..rng.below(3) {
+  for _ in 0..rng.below(3) {
     crop = CropId.at(farm.crops, rng.below(2))
     batch = Batch { crop, blocks: rng.below(4), day: today - rng.below(20) }
-    farm.growing.push(Growing { line, batch })
+    farm.growing.push(Growing { batch })
   }
 
   farm
@@ -55,11 +55,10 @@ fn expiring_farm(edit rng: random.Rng) -> Farm {
   for edit supply in farm.supplies {
     if supply.kind is :substrate { continue }
     supply.lead_days = 28 + rng.below(21)
-    supply.lots = List.filled_by(3, line => Lot {
-      line,
-      amount: rng.below(6),
-      expires: today + 1 + rng.below(7 + 7 * line),
-    })
+    supply.lots = List.filled_by(3, at => Lot.sealed(SealedBags {
+      bags: rng.below(6),
+      expires: today + 1 + rng.below(7 + 7 * at),
+    }))
   }
 
   for edit crop in farm.crops {
@@ -79,7 +78,7 @@ fn maybe_keeping(take farm: Farm, edit rng: random.Rng) -> Farm {
     for _ in 0..rng.below(3) {
       expires: Int? = if rng.below(2) == 0 { today + rng.below(30) } else { none }
       opened = today + 6 - rng.below(14)
-      supply.lots.push(Lot { amount: 1 + rng.below(supply.bag), expires, opened })
+      supply.lots.push(:opened(OpenedBag { grams: 1 + rng.below(supply.bag), expires, opened }))
     }
   }
 
@@ -142,9 +141,37 @@ fn with_one_more_block(batches: [Batch], crop: CropId, day: Int) -> List<Batch> 
   more
 }
 
+// The models handle each bag by itself. A sealed one is full, and has no `opened` day.
+data Bag { grams: Int, expires: Int?, arrives: Int? = none, opened: Int? = none }
+
+fn bags_in(supply: Supply, lots: [Lot]) -> List<Bag> {
+  lots.flat_map(lot => match lot {
+    :sealed(sealed) => List.filled(sealed.bags, Bag {
+      grams: supply.bag,
+      expires: sealed.expires,
+      arrives: sealed.arrives,
+    })
+    :opened(bag) =>
+      List.filled(1, Bag { grams: bag.grams, expires: bag.expires, opened: bag.opened })
+  })
+}
+
+// Takes out what a batch draws, which has to be whole bags if they're sealed.
+fn take_draws(edit lots: List<Lot>, full_bag: Int, source: Source) {
+  for draw in source.draws {
+    match edit lots[draw.lot] {
+      :sealed(sealed) => {
+        expect draw.grams % full_bag == 0
+        sealed.bags -= draw.grams / full_bag
+      }
+      :opened(bag) => bag.grams -= draw.grams
+    }
+  }
+}
+
 // Finds a bag for one use, moving other uses to other bags if that helps. This is the textbook
 // search for a matching, so it finds a way if there is one.
-fn find_bag(day: Int, bags: [Lot], edit used_on: List<Int?>, edit tried: Set<Int>) -> Bool {
+fn find_bag(day: Int, bags: [Bag], edit used_on: List<Int?>, edit tried: Set<Int>) -> Bool {
   for index, bag in bags {
     if not is_good(bag, 0, day) or tried.has(index) { continue }
     tried.add(index)
@@ -159,12 +186,12 @@ fn find_bag(day: Int, bags: [Lot], edit used_on: List<Int?>, edit tried: Set<Int
   false
 }
 
-fn last_good_day(bag: Lot, keeps: Int) -> Int {
+fn last_good_day(bag: Bag, keeps: Int) -> Int {
   before_expiry = bag.expires.map(expiry => expiry - 1) else Int.max_value()
   if bag.opened is some(opened) { min(opened + keeps, before_expiry) } else { before_expiry }
 }
 
-fn is_good(bag: Lot, keeps: Int, day: Int) -> Bool {
+fn is_good(bag: Bag, keeps: Int, day: Int) -> Bool {
   (bag.opened else bag.arrives else day) <= day <= last_good_day(bag, keeps)
 }
 
@@ -178,12 +205,7 @@ fn first_arrival(supply: Supply) -> Int {
 // Takes one gram at a time, each from the good bag whose last good day comes first.
 fn model_has_grams(farm: Farm, id: SupplyId, keeps: Int, batches: [Batch]) -> Bool {
   supply = farm.supplies[id]
-  var bags = supply.lots.flat_map(lot => if lot.opened is none {
-    List.filled(lot.amount, Lot { ..lot, amount: supply.bag })
-  } else {
-    List.filled(1, lot)
-  })
-
+  var bags = bags_in(supply, supply.lots)
   for batch in batches
       .filter(each => each.day < first_arrival(supply))
       .sorted_by(each => each.day) {
@@ -191,9 +213,9 @@ fn model_has_grams(farm: Farm, id: SupplyId, keeps: Int, batches: [Batch]) -> Bo
     for ingredient in [crop.spawn, crop.substrate].filter(each => each.supply == id) {
       for _ in 0..batch.blocks * ingredient.per_block {
         bags.sort_by(bag => (last_good_day(bag, keeps), bag.opened else Int.max_value()))
-        edit next = bags.first_where(bag => bag.amount > 0 and is_good(bag, keeps, batch.day))
+        edit next = bags.first_where(bag => bag.grams > 0 and is_good(bag, keeps, batch.day))
           else return false
-        next.amount -= 1
+        next.grams -= 1
         if next.opened is none { next.opened = batch.day }
       }
     }
@@ -205,7 +227,7 @@ fn model_has_grams(farm: Farm, id: SupplyId, keeps: Int, batches: [Batch]) -> Bo
 fn model_has_bags(farm: Farm, id: SupplyId, batches: [Batch]) -> Bool {
   supply = farm.supplies[id]
   if supply.keeps_days is some(keeps) { return model_has_grams(farm, id, keeps, batches) }
-  bags = supply.lots.flat_map(lot => List.filled(lot.amount, lot))
+  bags = bags_in(supply, supply.lots)
   var used_on = List<Int?>.filled(bags.size, none)
   for batch in batches.filter(each => each.day < first_arrival(supply)) {
     crop = farm.crops[batch.crop]
@@ -321,13 +343,14 @@ test "nothing is bought while a good bag is left on the shelf" (seed: Int) {
     supply = farm.supplies[allotment.supply]
     var lots = copy supply.lots
     for source in allotment.sources {
-      for draw in source.draws { lots[draw.lot].amount -= draw.amount }
+      take_draws(edit lots, supply.bag, source)
       if source.purchase is not none {
         keeps = supply.keeps_days else 0
-        expect lots.all(lot => lot.amount == 0 or not is_good(lot, keeps, source.batch.day))
+        expect bags_in(supply, lots)
+          .all(bag => bag.grams == 0 or not is_good(bag, keeps, source.batch.day))
       }
 
-      if source.rest is some(rest) { lots.push(rest) }
+      if source.rest is some(rest) { lots.push(:opened(rest)) }
     }
   }
 }
@@ -342,10 +365,11 @@ fn after_first_monday(take farm: Farm, plan: Plan) -> Farm {
     edit supply = farm.supplies[allotment.supply]
     for source in allotment.sources {
       if source.batch.day == today {
-        for draw in source.draws { supply.lots[draw.lot].amount -= draw.amount }
-        if source.rest is some(rest) { supply.lots.push(rest) }
+        take_draws(edit supply.lots, supply.bag, source)
+        if source.rest is some(rest) { supply.lots.push(:opened(rest)) }
       } else if source.purchase is some(purchase) and purchase.day == today {
-        supply.lots.push(Lot { amount: purchase.bags, arrives: today + supply.lead_days })
+        bought = SealedBags { bags: purchase.bags, arrives: today + supply.lead_days }
+        supply.lots.push(:sealed(bought))
       }
     }
   }

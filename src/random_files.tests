@@ -3,7 +3,8 @@ import random
 import ./calendar { Day, WeekNumber }
 import ./closures { Closures, Span }
 import ./farm {
-  Batch, Booking, Crop, CropId, Days, Farm, Flush, Growing, Ingredient, Kind, Lot, Supply, SupplyId,
+  Batch, Booking, Crop, CropId, Days, Farm, Flush, Growing, Ingredient, Kind, Lot, OpenedBag,
+  SealedBags, Supply, SupplyId,
 }
 import ./farm_file
 import ./helpers { date_of, week_of }
@@ -30,6 +31,10 @@ fn keeps_cell(keeps: Days?) -> Text {
   if keeps is some(days) { " | keeps {days} days" } else { "" }
 }
 
+fn date_cell(word: Str, day: Day?) -> Text {
+  if day is some(known) { " | {word} {date_of(known)}" } else { "" }
+}
+
 fn weeks_cell(first: WeekNumber, last: WeekNumber) -> Text {
   if first == last { "{first}" } else { "{first} to {last}" }
 }
@@ -44,21 +49,20 @@ fn FarmFile.add_supply(edit self, edit rng: random.Rng, name: Str, kind: Kind, m
   _ = @add_line("[stock]")
   var lots = List<Lot>()
   for _ in 0..rng.below(if keeps_days is none { 4 } else { 7 }) {
-    var lot = Lot { amount: rng.below(4) }
-    var row = "{name} | {lot.amount} bags"
-    if kind is :spawn or rng.below(2) == 0 { lot.expires = @today - 7 + days_up_to(edit rng, 12) }
+    bags = rng.below(4)
+    has_expiry = kind is :spawn or rng.below(2) == 0
+    expires: Day? = if has_expiry { @today - 7 + days_up_to(edit rng, 12) } else { none }
+    expiry_cell = date_cell("expires", expires)
     if keeps_days is not none and rng.below(2) == 0 {
       opened = @today + 6 - days_up_to(edit rng, 3)
-      lot = Lot { ..lot, amount: bag - 125 * rng.below(bag / 125), opened }
-      row = "{name} | {lot.amount} g | opened {date_of(opened)}"
-    } else if rng.below(3) == 0 {
-      lot.arrives = @today + days_up_to(edit rng, 3)
+      grams = bag - 125 * rng.below(bag / 125)
+      line = @add_line("{name} | {grams} g{date_cell("opened", opened)}{expiry_cell}")
+      lots.push(:opened(OpenedBag { line, grams, opened, expires }))
+    } else {
+      arrives: Day? = if rng.below(3) == 0 { @today + days_up_to(edit rng, 3) } else { none }
+      line = @add_line("{name} | {bags} bags{expiry_cell}{date_cell("arrives", arrives)}")
+      lots.push(:sealed(SealedBags { line, bags, expires, arrives }))
     }
-
-    if lot.expires is some(day) { row.add(" | expires {date_of(day)}") }
-    if lot.arrives is some(day) { row.add(" | arrives {date_of(day)}") }
-    lot.line = @add_line(row)
-    lots.push(lot)
   }
 
   @farm.supplies.push(Supply { name, kind, bag, lead_days, supplier, keeps_days, lots })

@@ -8,11 +8,11 @@ import ./harvests { Delivery, Harvest }
 import ./plan { Plan, Shortage }
 import ./reach { out_of_reach }
 import ./risk { Risk }
-import ./shelf_life { spoils_on }
+import ./shelf_life { opened_bag_spoils_on, spoils_on }
 import ./stock { Source }
 import ./usage
 import ./waits
-import ./weights { kg }
+import ./weights { Grams, kg }
 
 // The rows of a table, each with its cells.
 type Rows = List<List<Text>>
@@ -134,16 +134,25 @@ fn expiry_notes(farm: Farm, plan: Plan, until: Day) -> List<Text> {
   var notes = List<Text>()
   for allotment in plan.allotments {
     supply = farm.supplies[allotment.supply]
-    unused = usage.unused(supply, allotment.sources)
-    for index, lot in supply.lots {
-      if unused[index] > 0 and spoils_on(supply, lot) is some(expiry) and expiry <= until {
-        amount = if lot.opened is none { bags(unused[index]) } else { kg(unused[index]) }
-        notes.push("Unused at expiry on {date(expiry)}: {amount} of {supply.name}{line_note(lot)}.")
+    for lot in usage.unused(supply, allotment.sources) {
+      line = lot.line() else continue
+      expiry = spoils_on(supply, lot) else continue
+      if lot.grams(supply.bag) > 0 and expiry <= until {
+        notes.push(
+          "Unused at expiry on {date(expiry)}: {contents(lot)} of {supply.name} (line {line})."
+        )
       }
     }
   }
 
   notes
+}
+
+fn contents(lot: Lot) -> Text {
+  match lot {
+    :sealed(sealed) => bags(sealed.bags)
+    :opened(bag) => kg(bag.grams)
+  }
 }
 
 // A Monday's purchases of one supply make a row for each inoculation day. The earliest is first,
@@ -202,23 +211,23 @@ fn batch_rows(farm: Farm, lots: [List<Lot>], sources: Sources, batch: Batch) -> 
   for id in [crop.spawn.supply, crop.substrate.supply] {
     source =
       sources.get((batch, id)) else out_of_reach("a batch has a source for both its supplies")
-    rows.push(["  {farm.supplies[id].name}", kg(source.grams), origins(lots[Int(id)], source)])
+    supply = farm.supplies[id]
+    rows.push(["  {supply.name}", kg(source.grams), origins(supply, lots[Int(id)], source)])
   }
 
   rows
 }
 
-fn line_note(lot: Lot) -> Text {
-  if lot.line is some(line) { " (line {line})" } else { "" }
+fn origin(supply: Supply, lot: Lot, grams: Grams) -> Text {
+  listed = if lot.line() is some(line) { " (line {line})" } else { "" }
+  match lot {
+    :sealed(_) => "{bags(grams / supply.bag)} from stock{listed}"
+    :opened(bag) => "{kg(grams)} from the bag opened {date(bag.opened)}{listed}"
+  }
 }
 
-fn origin(lot: Lot, amount: Int) -> Text {
-  opened = lot.opened else return "{bags(amount)} from stock{line_note(lot)}"
-  "{kg(amount)} from the bag opened {date(opened)}{line_note(lot)}"
-}
-
-fn origins(lots: [Lot], source: Source) -> Text {
-  var parts = source.draws.map(draw => origin(lots[draw.lot], draw.amount))
+fn origins(supply: Supply, lots: [Lot], source: Source) -> Text {
+  var parts = source.draws.map(draw => origin(supply, lots[draw.lot], draw.grams))
   if source.purchase is some(purchase) {
     parts.push("{bags(purchase.bags)} bought {date(purchase.day)}")
   }
@@ -231,10 +240,9 @@ fn left_over_rows(farm: Farm, plan: Plan) -> Map<Day, Rows> {
   for allotment in plan.allotments {
     supply = farm.supplies[allotment.supply]
     for (day, bag) in usage.left_over(supply, allotment.sources) {
-      (some(opened), some(first_bad_day)) = (bag.opened, spoils_on(supply, bag))
-        else panic("what's left over is in an opened bag, which doesn't keep forever")
-      dates = "opened {date(opened)}, good through {date(first_bad_day - 1)}"
-      rows.get_or_insert(day, []).push([supply.name, kg(bag.amount), dates])
+      last_good_day = opened_bag_spoils_on(supply, bag) - 1
+      dates = "opened {date(bag.opened)}, good through {date(last_good_day)}"
+      rows.get_or_insert(day, []).push([supply.name, kg(bag.grams), dates])
     }
   }
 

@@ -3,12 +3,12 @@
 part proofs/shelf
 
 import ./calendar { Day, Monday, monday_of }
-import ./farm { Amount, Batch, Crop, Farm, Lot, Supply, SupplyId }
+import ./farm { Batch, Crop, Farm, Lot, OpenedBag, Supply, SupplyId }
 import ./shelf_life { has_spoiled, is_usable, turn }
 import ./stock {
   Draw, Purchase, Source, buys_in_time, can_arrive, drawn, draws_good_bags, ends_with_sealed_bag,
-  has_just_enough, is_good_on, is_sound, is_sound_after, keeps_the_rest, lots_of, recipe_grams,
-  weight_of,
+  grams_in, has_just_enough, is_good_on, is_sound, is_sound_after, is_whole, keeps_the_rest,
+  lots_of, recipe_grams, rests_of, weight_of,
 }
 import ./weights { Grams }
 
@@ -36,10 +36,14 @@ fn in_turn(supply: Supply) -> List<Size> {
 
   var positions: List<Size> = List.filled_by(supply.lots.size, index => index)
 
+  // Substrate seldom expires, and then all its lots tie.
+  if supply.lots.all(lot => lot is :sealed(sealed) and sealed.expires is none) { return positions }
+
   // Every position is in range. `get` is for `can_allot`, which can't call a closure that may
   // panic. With only sealed lots, the expiry date decides, and sorting by it is twice as fast.
-  if supply.keeps_days is none or supply.lots.all(lot => lot.opened is none) {
-    positions.sort_by_int(index => supply.lots.get(index)?.expires else Int.max_value())
+  if supply.keeps_days is none or supply.lots.all(lot => lot is :sealed(_)) {
+    expiries = supply.lots.map(lot => lot.expires() else Int.max_value())
+    positions.sort_by_int(index => expiries.get(index) else 0)
   } else {
     positions.sort_by(index => supply.lots.get(index).map(lot => turn(supply, lot)) else (0, 0))
   }
@@ -47,9 +51,9 @@ fn in_turn(supply: Supply) -> List<Size> {
   positions
 }
 
-// A supply's stock while the batches draw on it. `left` has the amount that's still in each of
+// A supply's stock while the batches draw on it. `left` has the grams that are still in each of
 // the supply's lots and `rests`, and `order` the positions of those that may yet be used, in turn.
-type Shelf { rests: List<Lot>, left: List<Amount>, order: List<Size> }
+type Shelf { rests: List<Lot>, left: List<Grams>, order: List<Size> }
 
 // The scheduler allots the stock again and again, so a shelf has no copy of the supply's own lots.
 fn Shelf.lot(self, supply: Supply, at: Size) -> read Lot {
@@ -76,7 +80,7 @@ fn Shelf.draw(edit self, supply: Supply, day: Day, grams: Grams) -> (List<Draw>,
   spec lots = (old self).lots(supply)
   claim @fits(supply) and @rests == old @rests and @order == old @order
   claim every lot in 0..lots.size { @left[lot] + drawn(result.0, lot) == (old @left)[lot] }
-  claim result.1 == grams - weight_of(supply, lots, result.0) and result.1 > -supply.bag
+  claim result.1 == grams - weight_of(result.0) and result.1 > -supply.bag
   claim draws_good_bags(supply, lots, result.0, day)
   claim if result.1 < 0 { ends_with_sealed_bag(lots, result.0) }
   claim if result.1 > 0 {
@@ -102,28 +106,35 @@ fn Shelf.draw(edit self, supply: Supply, day: Day, grams: Grams) -> (List<Draw>,
     }
 
     if @left[lot] == 0 or not is_usable(supply, @lot(supply, lot), day) { continue }
-    is_sealed = @lot(supply, lot).opened is none
-    amount = min(@left[lot], if is_sealed { missing.ceil_div(supply.bag) } else { missing })
-    @left[lot] -= amount
-    missing -= if is_sealed { amount * supply.bag } else { amount }
-    draws.push(Draw { lot, amount })
+    wanted = if @lot(supply, lot) is :sealed(_) {
+      missing.ceil_div(supply.bag) * supply.bag
+    } else {
+      missing
+    }
+
+    taken = min(@left[lot], wanted)
+    @left[lot] -= taken
+    missing -= taken
+    draws.push(Draw { lot, grams: taken })
   }
 
   (draws, missing)
 }
 
 // Gives the rest of a bag that has just been opened its turn.
-fn Shelf.put_back(edit self, supply: Supply, rest: Lot) {
+fn Shelf.put_back(edit self, supply: Supply, rest: OpenedBag) {
   proved require @fits(supply)
-  claim @fits(supply) and @rests == old @rests + [rest] and @left == old @left + [rest.amount]
+  claim @fits(supply)
+    and @rests == old @rests + [Lot.opened(rest)]
+    and @left == old @left + [rest.grams]
   claim every lot in old @order { @order.has(lot) }
   claim @order.has((old @left).size)
   claim @tally() == with_rest(supply, (old self).tally(), rest)
 
-  place = @order.find_where(lot => turn(supply, @lot(supply, lot)) > turn(supply, rest))
+  place = @order.find_where(lot => turn(supply, @lot(supply, lot)) > turn(supply, :opened(rest)))
   @order.insert(place else @order.size, @left.size)
-  @rests.push(rest)
-  @left.push(rest.amount)
+  @rests.push(:opened(rest))
+  @left.push(rest.grams)
 }
 
 // Finds one batch's grams, or returns none if it lacks some that can't be bought in time.
@@ -134,7 +145,7 @@ fn Shelf.serve(edit self, supply: Supply, today: Monday, batch: Batch, grams: Gr
     source.batch == batch and source.grams == grams and buys_in_time(supply, source, today)
   }
 
-  claim if result is some(source) { has_just_enough(supply, lots, source) }
+  claim if result is some(source) { has_just_enough(supply, source) }
   claim if result is some(source) { draws_good_bags(supply, lots, source.draws, batch.day) }
   claim if result is some(source) { keeps_the_rest(supply, lots, source) }
   claim if result is some(source) { @follows(old self, source) }
@@ -160,8 +171,8 @@ fn Shelf.serve(edit self, supply: Supply, today: Monday, batch: Batch, grams: Gr
     return Source { batch, grams, draws, purchase, rest: none }
   }
 
-  expires = if missing > 0 { none } else { @lot(supply, draws[draws.size - 1].lot).expires }
-  rest = Lot { amount: spare, expires, opened: batch.day }
+  expires = if missing > 0 { none } else { @lot(supply, draws[draws.size - 1].lot).expires() }
+  rest = OpenedBag { grams: spare, expires, opened: batch.day }
   @put_back(supply, rest)
   Source { batch, grams, draws, purchase, rest }
 }
@@ -177,7 +188,12 @@ pub fn allot(farm: Farm, id: SupplyId, today: Monday, batches: [Batch]) -> List<
   claim (result is not none) == can_allot(farm, id, today, batches)
 
   supply = farm.supplies[id]
-  var shelf = Shelf { rests: [], left: supply.lots.map(lot => lot.amount), order: in_turn(supply) }
+  var shelf = Shelf {
+    rests: [],
+    left: supply.lots.map(lot => lot.grams(supply.bag)),
+    order: in_turn(supply),
+  }
+
   spec order = shelf.order
   var sources = List<Source>()
   sources.reserve(batches.size)

@@ -1,10 +1,10 @@
 import random
-import ./farm { CropId }
+import ./farm { CropId, SealedBags }
 import ./farm_file
 import ./helpers { day, recipes }
 
 // Allots oyster spawn to batches of oyster, each given as its blocks and its date. Today is
-// 2027-01-04. A bag of spawn makes four blocks, and takes ten days to come.
+// 2027-01-04. A bag of spawn has 1000 g, which makes four blocks, and takes ten days to come.
 fn spawn_for(stock: Str, starts: [(Int, Str)], setup: Str = recipes) -> List<Source>? {
   farm = farm_file.parse("{setup}[stock]\n{stock}")
   crop = CropId.at(farm.crops, 0)
@@ -46,14 +46,16 @@ test "an opened bag isn't used again, unless its supply keeps" {
 
 test "what expires first is used first" {
   stock = "oyster spawn | 2 bags | expires 2027-06-01\noyster spawn | 1 bag | expires 2027-01-06"
-  expect draws_for(stock, [(8, "2027-01-04"), (4, "2027-01-11")])
-    == [[Draw { lot: 1, amount: 1 }, Draw { lot: 0, amount: 1 }], [Draw { lot: 0, amount: 1 }]]
+  expect draws_for(stock, [(8, "2027-01-04"), (4, "2027-01-11")]) == [
+    [Draw { lot: 1, grams: 1000 }, Draw { lot: 0, grams: 1000 }],
+    [Draw { lot: 0, grams: 1000 }],
+  ]
 }
 
 test "only what stock can't cover is bought" {
   expect spawn_for("oyster spawn | 2 bags | expires 2027-06-01", [(20, "2027-02-01")])
       is some([source])
-    and source.draws == [Draw { lot: 0, amount: 2 }]
+    and source.draws == [Draw { lot: 0, grams: 2000 }]
     and source.purchase == Purchase { day: day("2027-01-18"), arrives: day("2027-01-28"), bags: 3 }
 }
 
@@ -72,25 +74,25 @@ test "the rest of a bag is good through its keeping time, but not on its expiry 
 test "a bag that keeps 0 days is shared on its day, and gives no more than it holds" {
   stock = "oyster spawn | 1 bag | expires 2027-06-01"
   expect draws_for(stock, [(1, "2027-01-04"), (3, "2027-01-04")], keeping(0))
-    == [[Draw { lot: 0, amount: 1 }], [Draw { lot: 1, amount: 750 }]]
+    == [[Draw { lot: 0, grams: 1000 }], [Draw { lot: 1, grams: 750 }]]
   expect draws_for(stock, [(1, "2027-01-04"), (4, "2027-01-04")], keeping(0)) is none
 }
 
 test "a sealed bag goes ahead of an opened one only if it spoils sooner" {
   (expiry, draw) =
-    each(("2027-01-18", Draw { lot: 1, amount: 1 }), ("2027-01-19", Draw { lot: 2, amount: 250 }))
+    each(("2027-01-18", Draw { lot: 1, grams: 1000 }), ("2027-01-19", Draw { lot: 2, grams: 250 }))
   stock = "oyster spawn | 1 bag | expires 2027-06-01\n"
     + "oyster spawn | 1 bag | expires {expiry} | arrives 2027-01-11"
   expect draws_for(stock, [(1, "2027-01-04"), (1, "2027-01-11")], keeping(14))
-    == [[Draw { lot: 0, amount: 1 }], [draw]]
+    == [[Draw { lot: 0, grams: 1000 }], [draw]]
 }
 
 test "the rest of a bought bag doesn't expire, and only what's still missing is bought" {
   stock = "oyster spawn | 1 bag | expires 2027-01-19"
   expect spawn_for(stock, [(5, "2027-01-18"), (7, "2027-01-25")], keeping(7))
       is some([first, second])
-    and first.rest == Lot { amount: 750, opened: day("2027-01-18") }
-    and second.draws == [Draw { lot: 1, amount: 750 }]
+    and first.rest == OpenedBag { grams: 750, opened: day("2027-01-18") }
+    and second.draws == [Draw { lot: 1, grams: 750 }]
     and second.purchase == Purchase { day: day("2027-01-11"), arrives: day("2027-01-21"), bags: 1 }
     and second.rest is none
 }
@@ -131,10 +133,13 @@ fn can_serve(bags: [Window], needs: [(Int, Int)]) -> Bool {
 // grams.
 fn can_serve_somehow(supply: Supply, lots: [Lot], opened: [Window], needs: [(Int, Int)]) -> Bool {
   lot = lots.first() else return can_serve(opened, needs)
-  grams = if lot.opened is none { supply.bag } else { lot.amount }
   needs.any(need => {
-    first = Int(lot.opened else max(need.0, lot.arrives else need.0))
-    last = min(first + (supply.keeps_days else 0), (lot.expires else Int.max_value()) - 1)
+    (grams, first, expires) = match lot {
+      :sealed(sealed) => (Int(supply.bag), max(need.0, sealed.arrives else need.0), sealed.expires)
+      :opened(bag) => (Int(bag.grams), Int(bag.opened), bag.expires)
+    }
+
+    last = min(first + (supply.keeps_days else 0), (expires else Int.max_value()) - 1)
     can_serve_somehow(supply, lots[1..], opened + [Window { grams, first, last }], needs)
   })
 }
@@ -148,11 +153,15 @@ test "if any way of opening the bags would serve the batches, taking them in tur
   id = SupplyId.at(farm.supplies, 0)
   farm.supplies[id].keeps_days = 7 * rng.below(3) + rng.below(2)
   for _ in 0..3 + rng.below(2) {
-    var lot = Lot { amount: 1, expires: today + 1 + rng.below(50) }
-    match rng.below(4) {
-      0 => lot = Lot { ..lot, amount: 250 * (1 + rng.below(4)), opened: today + 6 - rng.below(14) }
-      1 => lot.arrives = today + rng.below(22)
-      else => {}
+    expires = today + 1 + rng.below(50)
+    lot: Lot = match rng.below(4) {
+      0 => :opened(OpenedBag {
+        grams: 250 * (1 + rng.below(4)),
+        opened: today + 6 - rng.below(14),
+        expires,
+      })
+      1 => :sealed(SealedBags { bags: 1, expires, arrives: today + rng.below(22) })
+      else => :sealed(SealedBags { bags: 1, expires })
     }
 
     farm.supplies[id].lots.push(lot)

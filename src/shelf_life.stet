@@ -1,13 +1,20 @@
 // Says when a lot can be used, and which of two is used first.
 import ./calendar { Day }
-import ./farm { Lot, Supply }
+import ./farm { Lot, OpenedBag, Supply }
+
+// Returns the first day on which the bag is no longer good.
+pub fn opened_bag_spoils_on(supply: Supply, bag: OpenedBag) -> Day {
+  keeps = supply.keeps_days else return bag.opened
+  too_old = bag.opened + keeps + 1
+  min(too_old, bag.expires else too_old)
+}
 
 // Returns the first day on which the lot is no longer good, if there is one.
 pub fn spoils_on(supply: Supply, lot: Lot) -> Day? {
-  opened = lot.opened else return lot.expires
-  keeps = supply.keeps_days else return opened
-  too_old = opened + keeps + 1
-  min(too_old, lot.expires else too_old)
+  match lot {
+    :sealed(sealed) => sealed.expires
+    :opened(bag) => opened_bag_spoils_on(supply, bag)
+  }
 }
 
 pub fn has_spoiled(supply: Supply, lot: Lot, day: Day) -> Bool {
@@ -15,12 +22,18 @@ pub fn has_spoiled(supply: Supply, lot: Lot, day: Day) -> Bool {
 }
 
 pub fn is_usable(supply: Supply, lot: Lot, day: Day) -> Bool {
-  if lot.arrives is some(arrival) and day < arrival { return false }
-  if lot.opened is some(opened) and day < opened { return false }
+  match lot {
+    :sealed(sealed) => if sealed.arrives is some(arrival) and day < arrival { return false }
+    :opened(bag) => if day < bag.opened { return false }
+  }
+
   not has_spoiled(supply, lot, day)
 }
 
 // The first lot to spoil is used first, and then the first that was opened, with sealed ones last.
 pub fn turn(supply: Supply, lot: Lot) -> (Day, Day) {
-  (spoils_on(supply, lot) else Int.max_value(), lot.opened else Int.max_value())
+  match lot {
+    :sealed(sealed) => (sealed.expires else Int.max_value(), Int.max_value())
+    :opened(bag) => (opened_bag_spoils_on(supply, bag), bag.opened)
+  }
 }

@@ -1,50 +1,72 @@
 // Says where a batch gets a supply, and states the rules that this has to follow. The code in
 // shelf.stet finds the bags, and is proved against these rules.
 import ./calendar { Day, Monday }
-import ./farm { Amount, Bags, Batch, Farm, Lot, Supply, SupplyId }
+import ./farm { Bags, Batch, Farm, Lot, OpenedBag, Supply, SupplyId }
 import ./weights { Grams }
 
-// What's taken from a lot: whole bags to open, or grams from a bag that's open already. `lot` is a
-// position in `lots_of`.
-pub data Draw { lot: Size, amount: Amount }
+// What a batch takes from the lot at this position in `lots_of`. Sealed bags are taken whole, even
+// if the batch then has more than it uses.
+pub data Draw { lot: Size, grams: Grams }
 
 // `day` is when it's ordered.
 pub data Purchase { day: Monday, arrives: Day, bags: Bags }
 
 // Where one batch gets one supply, in the order used. If the supply keeps, `rest` is what the batch
 // leaves in the last bag that it opens.
-pub data Source { batch: Batch, grams: Grams, draws: List<Draw>, purchase: Purchase?, rest: Lot? }
+pub data Source {
+  batch: Batch,
+  grams: Grams,
+  draws: List<Draw>,
+  purchase: Purchase?,
+  rest: OpenedBag?,
+}
 
-pub spec fn lots_of(supply: Supply, sources: [Source]) -> [Lot] {
-  supply.lots + sources.filter_map(source => source.rest)
+pub spec fn lots_of(supply: Supply, sources: [Source]) -> [Lot] { supply.lots + rests_of(sources) }
+
+pub spec fn rests_of(sources: [Source]) -> [Lot] {
+  sources.filter_map(source => if source.rest is some(bag) { Lot.opened(bag) } else { none })
+}
+
+pub spec fn grams_in(supply: Supply, lot: Lot) -> Int {
+  match lot {
+    :sealed(sealed) => sealed.bags * supply.bag
+    :opened(bag) => bag.grams
+  }
+}
+
+// These grams could be taken from the lot without leaving a part of a sealed bag.
+pub spec fn is_whole(supply: Supply, lot: Lot, grams: Int) -> Bool {
+  lot is :opened(_) or grams % supply.bag == 0
 }
 
 pub spec fn drawn(draws: [Draw], lot: Int) -> Int {
-  draws.sum(draw => if draw.lot == lot { draw.amount } else { 0 })
+  draws.sum(draw => if draw.lot == lot { draw.grams } else { 0 })
 }
 
 // No row gives more sealed bags than it has, and no opened bag more than is in it.
 spec fn overdraws_no_lot(supply: Supply, sources: [Source]) -> Bool {
   every index, lot in lots_of(supply, sources) {
-    sources.sum(source => drawn(source.draws, index)) <= lot.amount
+    sources.sum(source => drawn(source.draws, index)) <= grams_in(supply, lot)
   }
 }
 
 // It has arrived by this day, and expires after it. If it's opened, that was within its keeping
 // time.
 pub spec fn is_good_on(supply: Supply, lot: Lot, day: Int) -> Bool {
-  not (lot.expires is some(expiry) and expiry <= day)
-    and not (lot.arrives is some(arrival) and arrival > day)
-    and if lot.opened is some(opened) {
-      supply.keeps_days is some(keeps) and opened <= day <= opened + keeps
-    } else {
-      true
-    }
+  match lot {
+    :sealed(sealed) => not (sealed.expires is some(expiry) and expiry <= day)
+      and not (sealed.arrives is some(arrival) and arrival > day)
+    :opened(bag) => not (bag.expires is some(expiry) and expiry <= day)
+      and supply.keeps_days is some(keeps)
+      and bag.opened <= day <= bag.opened + keeps
+  }
 }
 
 pub spec fn draws_good_bags(supply: Supply, lots: [Lot], draws: [Draw], day: Int) -> Bool {
   every draw in draws {
-    draw.lot < lots.size and is_good_on(supply, lots[draw.lot], day)
+    draw.lot < lots.size
+      and is_good_on(supply, lots[draw.lot], day)
+      and is_whole(supply, lots[draw.lot], draw.grams)
   }
 }
 
@@ -78,44 +100,34 @@ pub spec fn recipe_grams(farm: Farm, batch: Batch, id: SupplyId) -> Int {
   spawn + substrate
 }
 
-pub spec fn weight_of(supply: Supply, lots: [Lot], draws: [Draw]) -> Int {
-  draws.sum(draw => if lots.get(draw.lot)?.opened is none {
-    draw.amount * supply.bag
-  } else {
-    draw.amount
-  })
-}
+pub spec fn weight_of(draws: [Draw]) -> Int { draws.sum(draw => draw.grams) }
 
 // How much more the batch has drawn and bought than it uses.
-spec fn surplus(supply: Supply, lots: [Lot], source: Source) -> Int {
+spec fn surplus(supply: Supply, source: Source) -> Int {
   bought = if source.purchase is some(purchase) { purchase.bags } else { 0 }
-  weight_of(supply, lots, source.draws) + bought * supply.bag - source.grams
+  weight_of(source.draws) + bought * supply.bag - source.grams
 }
 
 // The batch has its full weight, and wouldn't with one bag fewer.
-pub spec fn has_just_enough(supply: Supply, lots: [Lot], source: Source) -> Bool {
-  0 <= surplus(supply, lots, source) < supply.bag
+pub spec fn has_just_enough(supply: Supply, source: Source) -> Bool {
+  0 <= surplus(supply, source) < supply.bag
 }
 
 pub spec fn ends_with_sealed_bag(lots: [Lot], draws: [Draw]) -> Bool {
-  draws.last() is some(last)
-    and last.amount > 0
-    and lots.get(last.lot) is some(lot)
-    and lot.opened is none
+  draws.last() is some(last) and last.grams > 0 and lots.get(last.lot) is some(:sealed(_))
 }
 
 // If the supply keeps, just the surplus stays, as one bag that's opened on the batch's day. It's
 // the last bag that the batch took, which was sealed, and it has the same expiry date.
 pub spec fn keeps_the_rest(supply: Supply, lots: [Lot], source: Source) -> Bool {
-  if supply.keeps_days is none or surplus(supply, lots, source) == 0 { return source.rest is none }
+  if supply.keeps_days is none or surplus(supply, source) == 0 { return source.rest is none }
   rest = source.rest else return false
-  rest.amount == surplus(supply, lots, source)
-    and rest.opened is some(opened)
-    and opened == source.batch.day
-    and rest.arrives is none
+  rest.grams == surplus(supply, source)
+    and rest.opened == source.batch.day
     and if source.purchase is none {
       ends_with_sealed_bag(lots, source.draws)
-        and rest.expires == lots[source.draws[source.draws.size - 1].lot].expires
+        and lots[source.draws[source.draws.size - 1].lot] is :sealed(sealed)
+        and rest.expires == sealed.expires
     } else {
       rest.expires is none
     }
@@ -125,7 +137,8 @@ pub spec fn keeps_the_rest(supply: Supply, lots: [Lot], source: Source) -> Bool 
 spec fn buys_last(supply: Supply, earlier: [Source], source: Source) -> Bool {
   source.purchase is none or every index, lot in lots_of(supply, earlier) {
     if is_good_on(supply, lot, source.batch.day) {
-      earlier.sum(each => drawn(each.draws, index)) + drawn(source.draws, index) == lot.amount
+      earlier.sum(each => drawn(each.draws, index)) + drawn(source.draws, index)
+        == grams_in(supply, lot)
     }
   }
 }
@@ -134,7 +147,7 @@ spec fn buys_last(supply: Supply, earlier: [Source], source: Source) -> Bool {
 pub spec fn is_sound_after(supply: Supply, earlier: [Source], source: Source) -> Bool {
   opaque
   lots = lots_of(supply, earlier)
-  has_just_enough(supply, lots, source)
+  has_just_enough(supply, source)
     and draws_good_bags(supply, lots, source.draws, source.batch.day)
     and keeps_the_rest(supply, lots, source)
     and buys_last(supply, earlier, source)

@@ -107,3 +107,22 @@ END
 "$PROGRAM" farm --from 0001-W01 > out
 grep -qF '100,000,000,000,000 bags  spawn' out
 grep -qxF '=== 9988-W52, Monday 9988-12-26 ===' out
+
+# Two years' spawn is bought on the first Monday, and weighs more grams than 64 bits can count. Next
+# Monday's plan still has it all.
+cat > farm <<'END'
+[supplies]
+spawn | spawn     | 10000 kg | 0 days | Lab
+straw | substrate | 10000 kg | 0 days | Mill
+[crops]
+poor | spawn | 10000 kg | straw | 1 g
+[flushes]
+poor | 7 days | 1 g
+[closed]
+Lab | 2027-W03 to 2031-W01
+[orders]
+END
+seq 1000 | sed 's/.*/R& | poor | 10000 kg | 2027-W05 to 2029-W05/' >> farm
+"$PROGRAM" farm --from 2027-W02 --weeks 1 > out
+grep -qxF 'Every order is covered (105,000 orders).' out
+if grep -q 'At risk' out; then exit 1; fi

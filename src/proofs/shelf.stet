@@ -7,7 +7,9 @@ import time
 spec fn Shelf.lots(self, supply: Supply) -> [Lot] { supply.lots + @rests }
 
 spec fn Shelf.fits(self, supply: Supply) -> Bool {
-  @left.size == supply.lots.size + @rests.size and every at in @order { at < @left.size }
+  @left.size == supply.lots.size + @rests.size
+    and (every at in @order { at < @left.size })
+    and every at, lot in @lots(supply) { is_whole(supply, lot, @left[at]) }
 }
 
 spec fn is_gone(supply: Supply, lots: [Lot], left: [Int], at: Int, day: Day) -> Bool {
@@ -26,21 +28,19 @@ spec fn Shelf.offers_all(self, supply: Supply, day: Day) -> Bool {
 
 // The shelf has lost the source's draws, and gained its rest.
 spec fn Shelf.follows(self, before: Shelf, source: Source) -> Bool {
-  gained: [Lot] = if source.rest is some(rest) { [rest] } else { [] }
+  gained: [Lot] = if source.rest is some(rest) { [Lot.opened(rest)] } else { [] }
   @rests == before.rests + gained
     and @left.size == before.left.size + gained.size
-    and (if source.rest is some(rest) { @left[before.left.size] == rest.amount } else { true })
+    and (if source.rest is some(rest) { @left[before.left.size] == rest.grams } else { true })
     and every at in 0..before.left.size { @left[at] + drawn(source.draws, at) == before.left[at] }
 }
 
 spec fn Shelf.is_left_by(self, supply: Supply, sources: [Source]) -> Bool {
   lots = lots_of(supply, sources)
-  @rests == sources.filter_map(source => source.rest)
-    and @left.size == lots.size
-    and every at: Int {
-      taken = sources.sum(source => drawn(source.draws, at))
-      if 0 <= at < lots.size { @left[at] + taken == lots[at].amount } else { taken == 0 }
-    }
+  @rests == rests_of(sources) and @left.size == lots.size and every at: Int {
+    taken = sources.sum(source => drawn(source.draws, at))
+    if 0 <= at < lots.size { @left[at] + taken == grams_in(supply, lots[at]) } else { taken == 0 }
+  }
 }
 
 proof fn one_more_source(
@@ -53,7 +53,7 @@ proof fn one_more_source(
   spec lots = before.lots(supply)
 
   require before.is_left_by(supply, sources), after.follows(before, source)
-  require has_just_enough(supply, lots, source), keeps_the_rest(supply, lots, source)
+  require has_just_enough(supply, source), keeps_the_rest(supply, lots, source)
   require draws_good_bags(supply, lots, source.draws, source.batch.day)
   require if source.purchase is not none {
     every index, lot in lots {
@@ -76,14 +76,14 @@ spec fn cleared_out(supply: Supply, tally: Tally, day: Day) -> Tally {
   Tally { ..tally, order: tally.order[(first_good else tally.order.size)..] }
 }
 
-spec fn with_rest(supply: Supply, tally: Tally, rest: Lot) -> Tally {
+spec fn with_rest(supply: Supply, tally: Tally, rest: OpenedBag) -> Tally {
   lots = supply.lots + tally.rests
   place = tally.order.find_where(
-    at => lots.get(at) is some(lot) and turn(supply, lot) > turn(supply, rest)
+    at => lots.get(at) is some(lot) and turn(supply, lot) > turn(supply, :opened(rest))
   ) else tally.order.size
   Tally {
-    rests: tally.rests + [rest],
-    left: tally.left + [Int(rest.amount)],
+    rests: tally.rests + [Lot.opened(rest)],
+    left: tally.left + [Int(rest.grams)],
     order: tally.order[..place] + [tally.left.size] + tally.order[place..],
   }
 }
@@ -105,11 +105,16 @@ spec fn after_draws(
   now = after_draws(supply, lots, order[..order.size - 1], start, day)
   if not (0 <= at < now.left.size and at < lots.size) { return now }
   if now.missing <= 0 or now.left[at] == 0 or not is_good_on(supply, lots[at], day) { return now }
-  is_sealed = lots[at].opened is none
-  amount = min(now.left[at], if is_sealed { now.missing.ceil_div(supply.bag) } else { now.missing })
+  wanted = if lots[at] is :sealed(_) {
+    now.missing.ceil_div(supply.bag) * supply.bag
+  } else {
+    now.missing
+  }
+
+  taken = min(now.left[at], wanted)
   Drawing {
-    left: now.left.with_item_at(at, now.left[at] - amount),
-    missing: now.missing - if is_sealed { amount * supply.bag } else { amount },
+    left: now.left.with_item_at(at, now.left[at] - taken),
+    missing: now.missing - taken,
     last: at,
   }
 }
@@ -152,8 +157,8 @@ spec fn after_serving(supply: Supply, today: Int, before: Tally, day: Day, grams
 
   if not 0 < spare < supply.bag or supply.keeps_days is none { return tally }
   opened = time.DayNumber.of(day) else return tally
-  expires = if end.missing <= 0 and end.last is some(at) { lots.get(at)?.expires } else { none }
-  with_rest(supply, tally, Lot { amount: spare, expires, opened })
+  expires = if end.missing <= 0 and end.last is some(at) { lots.get(at)?.expires() } else { none }
+  with_rest(supply, tally, OpenedBag { grams: spare, expires, opened })
 }
 
 // The tally after these batches, or none if one lacks bags that can't be bought in time.
@@ -166,7 +171,7 @@ spec fn left_after(
 ) -> Tally? {
   supply = farm.supplies.get(Int(id)) else return none
   batch = batches.last()
-    else return Tally { rests: [], left: supply.lots.map(lot => Int(lot.amount)), order }
+    else return Tally { rests: [], left: supply.lots.map(lot => grams_in(supply, lot)), order }
   before = left_after(farm, id, today, order, batches[..batches.size - 1]) else return none
   if recipe_grams(farm, batch, id) == 0 { return before }
   after_serving(supply, today, before, batch.day, batch.blocks * recipe_grams(farm, batch, id))
