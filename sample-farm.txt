@@ -51,3 +51,15 @@ Harbor Grill     | oyster      | 4 kg   | 2026-W53
 Harbor Grill     | shiitake    | 6 kg   | 2026-W53
 Juniper Room     | lion's mane | 3 kg   | 2027-W03
 Noodle Bar No. 9 | shiitake    | 5 kg   | 2027-W08 to 2027-W10
+
+# This farm doesn't use the three things below. README.md explains each of them.
+#
+# To use the rest of an opened bag for later batches, end its supply's row with how long it keeps:
+# chopped straw | substrate | 12 kg | 2 days | Miller's Feed | keeps 60 days
+#
+# An opened bag of such a supply goes under [stock], with the weight that's left in it:
+# chopped straw | 7 kg | opened 2026-12-07
+#
+# The weeks in which a supplier takes no orders go under a heading of their own:
+# [closed]
+# Northwoods Spawn | 2026-W52 to 2026-W53

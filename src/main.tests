@@ -48,14 +48,30 @@ test "wrong dates from Python give no plan at all" with scenarios {
   })
 }
 
+// The sample ends with comments that show the rows it doesn't use.
+const sample_rows: Text = sample.cut_text("\n# This farm doesn't use").0
+
+test "the rows in the sample's last comments work where they say" {
+  shown = sample[sample_rows.size..].lines().filter(line => line.has('|'))
+  [supply, bag, closure] = shown.map(line => Text(line.trim_prefix("# "))) else panic("three rows")
+  file = sample_rows.replace(
+    "chopped straw     | substrate | 12 kg  | 2 days    | Miller's Feed",
+    supply,
+  ) + "[stock]\n{bag}\n[closed]\n{closure}\n"
+  text = print_sheets(file, week("2026-W51"), 1)
+  expect text.contains("7 kg from the bag opened 2026-12-07 (line 55)")
+  expect text.contains("from Northwoods Spawn  arrives 2026-12-24, for 2027-01-11")
+  expect print_sheets(sample, week("2026-W51")) == print_sheets(sample_rows, week("2026-W51"))
+}
+
 fn sample_with_opened_bags() -> Text {
   opened = "[stock]\nchopped straw | 7 kg | opened 2026-12-07 | expires 2027-01-20\n"
-  sample.replace("Feed\n", "Feed | keeps 60 days\n").replace("[stock]\n", opened)
+  sample_rows.replace("Feed\n", "Feed | keeps 60 days\n").replace("[stock]\n", opened)
 }
 
 // Changes one byte of the sample, or cuts it off there.
 test "a damaged file is planned or refused, and never crashes" (position: u16, byte: u8?) {
-  whole = if each(false, true) { sample_with_opened_bags() } else { Text(sample) }
+  whole = if each(false, true) { sample_with_opened_bags() } else { sample_rows }
   var bytes = copy whole.bytes
   bytes.extend(
     each("", "[closed]\nNorthwoods Spawn | 2026-W52 to 2027-W01\nMiller's Feed | 2026-W51\n")
